@@ -1,0 +1,21 @@
+# Notes
+
+## Open questions
+- **What does "results reach main memory exactly before that half is reused" ask for?** It's read
+  here as: exactly once, byte for byte, and before anything else is loaded into that half. It could
+  also mean that results stay in the half until the moment that it's needed again. That would keep
+  the last results of a quiet spell from ever arriving, so the kernel doesn't wait.
+- **What counts as blocking?** SPEC.md doesn't define it. Here it's each tick that a job spends
+  waiting for something that a less urgent job holds, from its release until its results go out.
+  It's reported for every job, since any job but the least urgent can suffer it.
+
+## What must always hold
+1. A job computes only after all its bytes have loaded, and it sees its own code and input.
+2. The copy engine never touches the half that the processor is using, and each of the two does one
+   thing at a time.
+3. No result is lost: every job runs once, and its results reach main memory, exactly as computed,
+   before its half is reused.
+4. Each new load goes to the most urgent released job.
+5. A code load is skipped when that half already holds the right code, and never otherwise.
+6. The blocking that's reported is what the job really suffered, and at most two less urgent jobs
+   compute between its release and its own turn.
