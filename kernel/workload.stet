@@ -1,0 +1,56 @@
+// Describes a machine and the work that it's given, and says what that work costs.
+
+// A moment, counted from 0, or a length of time. The caller decides how long a tick is.
+pub type Ticks = Int where it >= 0
+pub type Positive = Int where it >= 1
+
+pub data Machine {
+  half_size: Size,           // The bytes in each half of local memory.
+  bytes_per_tick: Positive,  // The share of the memory bus that the copy engine can count on.
+  setup_ticks: Ticks = 0,    // What it costs to start a load or an unload.
+}
+
+// A program that jobs run. Jobs of the same task share its code.
+pub data Task { code: List<u8>, output_size: Size, compute_ticks: Positive }
+
+// One run of a task on one input.
+pub data Job {
+  task: Size,     // A position in the list of tasks.
+  priority: Int,  // A smaller number is more urgent.
+  release: Ticks,
+  input: [u8],
+}
+
+// Why a workload can't run. Each `job` is a position in the list of jobs.
+pub type Refusal = unknown_task(UnknownTask) | too_large(TooLarge)
+pub data UnknownTask { job: Size, task: Size }
+pub data TooLarge { job: Size, needed: Int, half_size: Size }
+
+pub Refusal is Shown {
+  fn text(self) -> Text {
+    match self {
+      :unknown_task(e) => "job {e.job} names task {e.task}, which doesn't exist"
+      :too_large(e) => "job {e.job} needs {e.needed} bytes, but a half holds {e.half_size}"
+    }
+  }
+}
+
+// The bytes of a half that a job fills.
+pub fn footprint(task: Task, job: Job) -> Int { task.code.size + job.input.size + task.output_size }
+
+// Refuses the first job that could never run on this machine.
+pub fn check_jobs(machine: Machine, tasks: [Task], jobs: [Job]) fails Refusal {
+  for number, job in jobs {
+    task = tasks.get(job.task) else fail :unknown_task(UnknownTask { job: number, task: job.task })
+    needed = footprint(task, job)
+    if needed > machine.half_size {
+      fail :too_large(TooLarge { job: number, needed, half_size: machine.half_size })
+    }
+  }
+}
+
+// How long one load or unload takes, or none if an Int can't count that high. Even a copy of
+// nothing takes a tick, so that every phase has its own place on a timeline.
+pub fn Machine.copy_ticks(self, bytes: Size) -> Positive? {
+  max(1, try @setup_ticks.checked_add(bytes.ceil_div(@bytes_per_tick)))
+}

@@ -1,0 +1,39 @@
+const machine = Machine { half_size: 8, bytes_per_tick: 4, setup_ticks: 2 }
+const tasks: List<Task> = [Task { code: [1, 2, 3], output_size: 2, compute_ticks: 1 }]
+
+fn job(task: Size, input: [u8]) -> Job { Job { task, priority: 0, release: 0, input } }
+
+test "a copy takes its setup, and then whole ticks for its bytes" {
+  expect [0, 1, 4, 5].map(bytes => machine.copy_ticks(bytes)) == [2, 3, 3, 4]
+}
+
+test "a copy takes at least a tick" {
+  expect Machine { ..machine, setup_ticks: 0 }.copy_ticks(0) == 1
+}
+
+test "a copy that's too long to count has no length" {
+  expect Machine { ..machine, setup_ticks: Int.max_value() }.copy_ticks(1) is none
+}
+
+test "code, input and output may fill a half, but not overflow it" {
+  expect check_jobs(machine, tasks, [job(0, "abc")]) succeeds
+  expect check_jobs(machine, tasks, [job(0, "abc"), job(0, "abcd")]) fails :too_large(TooLarge {
+    job: 1,
+    needed: 9,
+    half_size: 8,
+  })
+}
+
+test "a job has to name a task that exists" {
+  expect check_jobs(machine, tasks, [job(1, "")]) fails :unknown_task(UnknownTask {
+    job: 0,
+    task: 1,
+  })
+}
+
+test "a refusal says which job is at fault" {
+  expect "{Refusal.unknown_task(UnknownTask { job: 3, task: 7 })}"
+    == "job 3 names task 7, which doesn't exist"
+  expect "{Refusal.too_large(TooLarge { job: 1, needed: 9, half_size: 8 })}"
+    == "job 1 needs 9 bytes, but a half holds 8"
+}
