@@ -1,0 +1,56 @@
+// Holds the jobs that haven't been loaded, and offers the most urgent one that has been released.
+
+import ./workload { Job, Ticks }
+
+// The job that should be loaded next, and the earliest tick at which that can start.
+pub data Offer { job: Size, at: Ticks }
+
+// `arrival` is a position in `arrivals`, so it also breaks ties between equal priorities.
+type Waiting { priority: Int, arrival: Size }
+
+pub type ReadyQueue {
+  jobs: [Job],
+  arrivals: List<Int>,  // The jobs' numbers, in order of release.
+  released: Size = 0,   // How many of those have been released by `now`.
+  waiting: Heap<Waiting> = Heap(),
+  now: Ticks = 0,
+}
+
+pub fn ReadyQueue.new(jobs: [Job]) -> ReadyQueue {
+  var arrivals = List.filled_by(jobs.size, number => number)
+  if not jobs.is_sorted_by(job => job.release) {
+    arrivals.sort_by_int(number => jobs[number].release)
+  }
+
+  ReadyQueue { jobs, arrivals }
+}
+
+// Moves time on to `earliest`, or further if no job has been released by then, and returns the most
+// urgent released job without removing it. Returns none once every job has been removed.
+pub fn ReadyQueue.offer(edit self, earliest: Ticks) -> Offer? {
+  @now = max(@now, earliest)
+  if @waiting.is_empty() {
+    @now = max(@now, @jobs[try @arrivals.get(@released)].release)
+  }
+
+  while @released < @arrivals.size {
+    job = @jobs[@arrivals[@released]]
+    if job.release > @now { break }
+    @waiting.push(Waiting { priority: job.priority, arrival: @released }, goes_before)
+    @released += 1
+  }
+
+  first = try @waiting.peek()
+  Offer { job: @arrivals[first.arrival], at: @now }
+}
+
+// Removes the job that was last offered.
+pub fn ReadyQueue.accept(edit self) {
+  require @waiting.size > 0
+
+  @waiting.pop(goes_before)
+}
+
+fn goes_before(a: Waiting, b: Waiting) -> Bool {
+  a.priority < b.priority or (a.priority == b.priority and a.arrival < b.arrival)
+}

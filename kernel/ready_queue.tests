@@ -1,0 +1,37 @@
+fn job(priority: Int, release: Ticks) -> Job { Job { task: 0, priority, release, input: "" } }
+
+// Accepts every offer, as a copy engine would that needs `ticks_each` for a job.
+fn drain(jobs: [Job], ticks_each: Ticks) -> List<(Size, Ticks)> {
+  var queue = ReadyQueue.new(jobs), accepted = List<(Size, Ticks)>(), free_at: Ticks = 0
+  while queue.offer(free_at) is some(offer) {
+    queue.accept()
+    accepted.push((offer.job, offer.at))
+    free_at = offer.at + ticks_each
+  }
+
+  accepted
+}
+
+test "with no jobs there's no offer" { expect drain([], 1).is_empty() }
+
+test "an urgent job goes first, but not before its release" {
+  expect drain([job(5, 0), job(4, 0), job(1, 10), job(0, 11)], 10)
+    == [(1, 0), (2, 10), (3, 20), (0, 30)]
+}
+
+test "a tie goes to the earlier release, and then to the earlier place in the list" {
+  expect drain([job(1, 3), job(1, 2), job(1, 3), job(1, 0)], 10)
+    == [(3, 0), (1, 10), (0, 20), (2, 30)]
+}
+
+test "time skips to the next release when nothing is waiting" {
+  expect drain([job(0, 1_000_000), job(9, 50)], 1) == [(1, 50), (0, 1_000_000)]
+}
+
+test "an offer that isn't accepted can be overtaken, and time never runs back" {
+  jobs = [job(5, 10), job(1, 12)]
+  var queue = ReadyQueue.new(jobs)
+  expect queue.offer(0) == Offer { job: 0, at: 10 }
+  expect queue.offer(4) == Offer { job: 0, at: 10 }
+  expect queue.offer(12) == Offer { job: 1, at: 12 }
+}
