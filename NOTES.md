@@ -19,3 +19,12 @@
 5. A code load is skipped when that half already holds the right code, and never otherwise.
 6. The blocking that's reported is what the job really suffered, and at most two less urgent jobs
    compute between its release and its own turn.
+
+## Other rules
+- Among released jobs of equal priority, the earlier release loads first, and then the earlier place
+  in the list.
+- No phase is ever interrupted, and a loaded job is never thrown out for a more urgent one.
+- The copy engine is never idle while it has something that it could do. If a load and an unload
+  could both start, the more urgent job's goes first, and a tie goes to the load.
+- A job that's released on a tick can be chosen on that tick.
+- Even a copy of no bytes takes a tick.

@@ -3,6 +3,8 @@
 
 pub module
 
+import ./kernel/schedule
+import ./kernel/visit
 import ./kernel/workload
 
 pub type Positive = workload.Positive
@@ -14,3 +16,8 @@ pub type Job = workload.Job
 pub type Refusal = workload.Refusal
 pub type UnknownTask = workload.UnknownTask
 pub type TooLarge = workload.TooLarge
+
+pub type Schedule = schedule.Schedule
+pub type Visit = visit.Visit
+pub type Half = visit.Half
+pub type Span = visit.Span

@@ -22,7 +22,7 @@ pub data Job {
 }
 
 // Why a workload can't run. Each `job` is a position in the list of jobs.
-pub type Refusal = unknown_task(UnknownTask) | too_large(TooLarge)
+pub type Refusal = unknown_task(UnknownTask) | too_large(TooLarge) | clock_overflow
 pub data UnknownTask { job: Size, task: Size }
 pub data TooLarge { job: Size, needed: Int, half_size: Size }
 
@@ -31,6 +31,7 @@ pub Refusal is Shown {
     match self {
       :unknown_task(e) => "job {e.job} names task {e.task}, which doesn't exist"
       :too_large(e) => "job {e.job} needs {e.needed} bytes, but a half holds {e.half_size}"
+      :clock_overflow => "the schedule would end after the last tick that an Int can count"
     }
   }
 }

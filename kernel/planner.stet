@@ -1,0 +1,77 @@
+// Decides when each job loads, computes and unloads, and in which half.
+//
+// Jobs compute and unload in the order that they load, so the planner needs no clock or event
+// loop. It places one whole job at a time, with its unload as early as possible. The only thing
+// that a later job can change is to push that unload back, by getting to the copy engine first.
+
+import ./ready_queue { Offer, ReadyQueue }
+import ./visit { Half, Span, Visit }
+import ./workload { Job, Machine, Positive, Refusal, Task, Ticks }
+
+type Planner {
+  visits: List<Visit> = [],
+  engine_free: Ticks = 0,  // When every copy has ended, apart from the last job's unload.
+}
+
+// Returns a visit for each job, in the order that they run.
+pub fn plan(machine: Machine, tasks: [Task], jobs: [Job]) -> List<Visit> fails Refusal {
+  workload.check_jobs(machine, tasks, jobs)
+
+  var planner = Planner {}, queue = ReadyQueue.new(jobs)
+  planner.visits.reserve(jobs.size)
+  while queue.offer(planner.engine_free) is some(first_offer) {
+    var offer = first_offer
+    if planner.visits.last() is some(last) and unloads_first(last, jobs[offer.job], offer.at) {
+      // A more urgent job may be released during the unload, so the choice is made again.
+      offer = queue.offer(last.unload.end) else panic("an offer stands until it's accepted")
+    }
+
+    queue.accept()
+    job = jobs[offer.job]
+    planner.place(machine, tasks[job.task], job, offer)
+  }
+
+  take planner.visits
+}
+
+// Whether the last job's unload gets the copy engine before a load that could start at `at`. If
+// both could start together, the more urgent goes first. A tie goes to the load, since that keeps
+// the processor fed.
+fn unloads_first(last: Visit, next: Job, at: Ticks) -> Bool {
+  last.unload.start < at or (last.unload.start == at and last.priority < next.priority)
+}
+
+// Starts a job's load at the time of its offer.
+fn Planner.place(edit self, machine: Machine, task: Task, job: Job, offer: Offer) fails Refusal {
+  load = copy_span(machine, offer.at, task.code.size + job.input.size)
+  var half: Half = 0, processor_free: Ticks = 0, engine_free = load.end
+  if edit @visits.last() is some(last) {
+    half = 1 - last.half
+    processor_free = last.compute.end
+    if load.start < last.unload.end {
+      last.unload = span(max(last.unload.start, load.end), last.unload.ticks())
+      engine_free = last.unload.end
+    }
+  }
+
+  compute = span(max(load.end, processor_free), task.compute_ticks)
+  unload = copy_span(machine, max(compute.end, engine_free), task.output_size)
+  @engine_free = engine_free
+  @visits.push(Visit {
+    job: offer.job,
+    priority: job.priority,
+    release: job.release,
+    half,
+    load,
+    compute,
+    unload,
+  })
+}
+
+fn copy_span(machine: Machine, start: Ticks, bytes: Size) -> Span fails Refusal {
+  span(start, machine.copy_ticks(bytes) else fail :clock_overflow)
+}
+
+fn span(start: Ticks, ticks: Positive) -> Span fails Refusal {
+  Span { start, end: start.checked_add(ticks) else fail :clock_overflow }
+}

@@ -1,0 +1,25 @@
+// The kernel's decisions for a whole workload, and the ways to look at them.
+
+import ./planner
+import ./visit { Visit }
+import ./workload { Job, Machine, Refusal, Task }
+
+pub type Schedule {
+  pub readonly visits: List<Visit>,  // One for each job, in the order that they ran.
+  positions: List<Size>,             // Where each job is in `visits`.
+}
+
+// Works out the timing alone. It moves no bytes, and only looks at how many there are.
+pub fn Schedule.new(machine: Machine, tasks: [Task], jobs: [Job]) -> Schedule fails Refusal {
+  visits = planner.plan(machine, tasks, jobs)
+  var positions = List<Size>.filled(jobs.size, 0)
+  for position, visit in visits { positions[visit.job] = position }
+  Schedule { visits, positions }
+}
+
+// What happened to the job at this position in the list of jobs.
+pub fn Schedule.visit(self, job: Size) -> Visit {
+  require job < @positions.size
+
+  @visits[@positions[job]]
+}

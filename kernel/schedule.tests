@@ -1,0 +1,65 @@
+// Copies move a byte a tick, so a load takes 2 ticks and its input's size, and an unload takes 3.
+const machine = Machine { half_size: 64, bytes_per_tick: 1 }
+const slow = 0
+const quick = 1
+
+const tasks: List<Task> = [
+  Task { code: [1, 1], output_size: 3, compute_ticks: 10 },
+  Task { code: [2, 2], output_size: 3, compute_ticks: 1 },
+]
+
+fn job(task: Size, priority: Int, release: Size, input: [u8] = "") -> Job {
+  Job { task, priority, release, input }
+}
+
+// A line for each visit: its job, its half, and when it loaded, computed and unloaded.
+fn outline(jobs: [Job]) -> List<Text> {
+  Schedule.new(machine, tasks, jobs).visits.map(v => {
+    phases = [v.load, v.compute, v.unload].map(span => "{span.start}-{span.end}")
+    "job {v.job} in {v.half}: {phases.join(" ")}"
+  })
+}
+
+test "no jobs make an empty schedule" { expect outline([]).is_empty() }
+
+test "a lone job loads, computes and unloads without waiting" {
+  jobs = [job(slow, 0, 5, "abc")]
+  expect outline(jobs) == ["job 0 in 0: 5-10 10-20 20-23"]
+  expect Schedule.new(machine, tasks, jobs).visit(0).response_ticks() == 18
+}
+
+test "the next job loads and the last unloads while the current one computes" {
+  expect outline([job(slow, 0, 0), job(slow, 0, 0), job(quick, 0, 0)]) == [
+    "job 0 in 0: 0-2 2-12 12-15",
+    "job 1 in 1: 2-4 12-22 22-25",
+    "job 2 in 0: 15-17 22-23 25-28",
+  ]
+}
+
+test "a job that's released during an unload can take the next load" {
+  jobs = [job(slow, 0, 0), job(slow, 1, 0), job(quick, 2, 0), job(quick, 0, 15)]
+  schedule = Schedule.new(machine, tasks, jobs)
+  expect schedule.visits.map(v => v.job) == [0, 1, 3, 2]
+  expect schedule.visit(3).load.start == 15
+}
+
+test "when a load and an unload could both start, the more urgent goes first" {
+  expect outline([job(slow, 1, 0), job(quick, 2, 12)])
+    == ["job 0 in 0: 0-2 2-12 12-15", "job 1 in 1: 15-17 17-18 18-21"]
+  for priority in [0, 1] {
+    expect outline([job(slow, 1, 0), job(quick, priority, 12)])
+      == ["job 0 in 0: 0-2 2-12 14-17", "job 1 in 1: 12-14 14-15 17-20"]
+  }
+}
+
+test "a schedule may end on the last tick that an Int can count, but not after it" {
+  ends_in_time = Job { ..job(slow, 0, 0), release: Int.max_value() - 15 }
+  expect Schedule.new(machine, tasks, [ends_in_time]).visit(0).unload.end == Int.max_value()
+
+  too_late = Job { ..ends_in_time, release: Int.max_value() - each(0..15) }
+  expect Schedule.new(machine, tasks, [too_late]) fails :clock_overflow
+}
+
+test "a workload with a bad job is refused" {
+  expect Schedule.new(machine, tasks, [job(slow, 0, 0), job(2, 0, 0)]) fails :unknown_task(_)
+}

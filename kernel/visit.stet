@@ -1,0 +1,24 @@
+// Records one job's stay in local memory.
+
+import ./workload { Ticks }
+
+pub type Half = Int where 0 <= it <= 1
+
+// The ticks from `start` up to, but not including, `end`.
+pub data Span { start: Ticks, end: Ticks }
+
+pub fn Span.ticks(self) -> Int { @end - @start }
+
+// A job holds its half from the start of its load to the end of its unload.
+pub data Visit {
+  job: Size,  // A position in the list of jobs.
+  priority: Int,
+  release: Ticks,
+  half: Half,
+  load: Span,
+  compute: Span,
+  unload: Span,
+}
+
+// The ticks from the job's release until its results are in main memory.
+pub fn Visit.response_ticks(self) -> Int { @unload.end - @release }
