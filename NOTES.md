@@ -28,3 +28,6 @@
   could both start, the more urgent job's goes first, and a tie goes to the load.
 - A job that's released on a tick can be chosen on that tick.
 - Even a copy of no bytes takes a tick.
+- If both halves are free, a job gets the one that has its code. If both or neither have it, it gets
+  the one used last or the other one, respectively. It never waits for a busy half to save a load.
+- "The right code" means the same task's. Two tasks with equal bytes don't share them.

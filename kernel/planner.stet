@@ -11,6 +11,7 @@ import ./workload { Job, Machine, Positive, Refusal, Task, Ticks }
 type Planner {
   visits: List<Visit> = [],
   engine_free: Ticks = 0,  // When every copy has ended, apart from the last job's unload.
+  code_in: [Size?; 2] = [none, none],  // The task whose code each half holds.
 }
 
 // Returns a visit for each job, in the order that they run.
@@ -43,10 +44,13 @@ fn unloads_first(last: Visit, next: Job, at: Ticks) -> Bool {
 
 // Starts a job's load at the time of its offer.
 fn Planner.place(edit self, machine: Machine, task: Task, job: Job, offer: Offer) fails Refusal {
-  load = copy_span(machine, offer.at, task.code.size + job.input.size)
-  var half: Half = 0, processor_free: Ticks = 0, engine_free = load.end
+  half = @half_for(job, offer.at)
+  skipped_code = @code_in[half] == job.task
+  code_size = if skipped_code { 0 } else { task.code.size }
+  load = copy_span(machine, offer.at, code_size + job.input.size)
+
+  var processor_free: Ticks = 0, engine_free = load.end
   if edit @visits.last() is some(last) {
-    half = 1 - last.half
     processor_free = last.compute.end
     if load.start < last.unload.end {
       last.unload = span(max(last.unload.start, load.end), last.unload.ticks())
@@ -57,15 +61,25 @@ fn Planner.place(edit self, machine: Machine, task: Task, job: Job, offer: Offer
   compute = span(max(load.end, processor_free), task.compute_ticks)
   unload = copy_span(machine, max(compute.end, engine_free), task.output_size)
   @engine_free = engine_free
+  @code_in[half] = job.task
   @visits.push(Visit {
     job: offer.job,
+    task: job.task,
     priority: job.priority,
     release: job.release,
     half,
+    skipped_code,
     load,
     compute,
     unload,
   })
+}
+
+// The halves take turns, except that a job follows the last one into its half if that's free and
+// holds the right code.
+fn Planner.half_for(self, job: Job, at: Ticks) -> Half {
+  last = @visits.last() else return 0
+  if last.unload.end <= at and last.task == job.task { last.half } else { 1 - last.half }
 }
 
 fn copy_span(machine: Machine, start: Ticks, bytes: Size) -> Span fails Refusal {

@@ -1,4 +1,4 @@
-// Copies move a byte a tick, so a load takes 2 ticks and its input's size, and an unload takes 3.
+// Copies move a byte a tick, so loading code takes 2 ticks, and an unload takes 3.
 const machine = Machine { half_size: 64, bytes_per_tick: 1 }
 const slow = 0
 const quick = 1
@@ -50,6 +50,30 @@ test "when a load and an unload could both start, the more urgent goes first" {
     expect outline([job(slow, 1, 0), job(quick, priority, 12)])
       == ["job 0 in 0: 0-2 2-12 14-17", "job 1 in 1: 12-14 14-15 17-20"]
   }
+}
+
+fn code_use(jobs: [Job]) -> List<(Int, Bool)> {
+  Schedule.new(machine, tasks, jobs).visits.map(v => (Int(v.half), v.skipped_code))
+}
+
+test "only the input is loaded when the code is already there" {
+  expect outline([job(slow, 0, 0, "abc"), job(slow, 0, 100, "abc")])
+    == ["job 0 in 0: 0-5 5-15 15-18", "job 1 in 0: 100-103 103-113 113-116"]
+}
+
+test "two tasks that take turns each keep a half" {
+  jobs = [job(slow, 0, 0), job(quick, 0, 100), job(quick, 0, 200), job(slow, 0, 300)]
+  expect code_use(jobs) == [(0, false), (1, false), (1, true), (0, true)]
+}
+
+test "a job doesn't wait for the busy half that has its code" {
+  expect code_use([job(slow, 0, 0), job(slow, 0, 0), job(slow, 0, 0)])
+    == [(0, false), (1, false), (0, true)]
+}
+
+test "code that has been overwritten is loaded again" {
+  jobs = [job(slow, 0, 0), job(quick, 0, 0), job(quick, 0, 0), job(slow, 0, 100)]
+  expect code_use(jobs) == [(0, false), (1, false), (0, false), (1, false)]
 }
 
 test "a schedule may end on the last tick that an Int can count, but not after it" {

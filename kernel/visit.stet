@@ -12,9 +12,11 @@ pub fn Span.ticks(self) -> Int { @end - @start }
 // A job holds its half from the start of its load to the end of its unload.
 pub data Visit {
   job: Size,  // A position in the list of jobs.
+  task: Size,
   priority: Int,
   release: Ticks,
   half: Half,
+  skipped_code: Bool,  // The half already held the code, so only the input was loaded.
   load: Span,
   compute: Span,
   unload: Span,
