@@ -1,0 +1,112 @@
+// A slow, plain kernel that steps through every tick. It's written from the words of SPEC.md and
+// NOTES.md, and calls nothing of the real one.
+
+import overlap { Job, Machine, Task }
+
+pub type Stage = unloaded | loading | loaded | computing | computed | unloading | done
+
+// What the model knows of a job. Each phase is a pair of its first tick and the tick after its
+// last.
+pub data Progress {
+  stage: Stage = :unloaded,
+  half: Int = 0,
+  skipped_code: Bool = false,
+  load: (Int, Int) = (0, 0),
+  compute: (Int, Int) = (0, 0),
+  unload: (Int, Int) = (0, 0),
+}
+
+type Model {
+  machine: Machine,
+  tasks: [Task],
+  jobs: [Job],
+  progress: List<Progress>,
+  code_in: [Int; 2] = [-1, -1],
+  last_half: Int = 1,
+  now: Int = 0,
+}
+
+// Returns what happened to each job, in the order that they were given.
+pub fn simulate_ticks(machine: Machine, tasks: [Task], jobs: [Job]) -> List<Progress> {
+  var model = Model { machine, tasks, jobs, progress: List.filled(jobs.size, Progress {}) }
+  while model.progress.any(job => job.stage != :done) {
+    model.finish_phases()
+    model.start_processor()
+    model.start_engine()
+    model.now += 1
+  }
+
+  model.progress
+}
+
+fn Model.job_in(self, stage: Stage) -> Int? { @progress.find_where(job => job.stage == stage) }
+
+fn Model.copying(self) -> Int? { @job_in(:loading) else @job_in(:unloading) }
+
+fn Model.finish_phases(edit self) {
+  for edit job in @progress {
+    if job.stage == :loading and job.load.1 == @now { job.stage = :loaded }
+    if job.stage == :computing and job.compute.1 == @now { job.stage = :computed }
+    if job.stage == :unloading and job.unload.1 == @now { job.stage = :done }
+  }
+}
+
+fn Model.start_processor(edit self) {
+  if @job_in(:computing) is not none { return }
+  number = @job_in(:loaded) else return
+  @progress[number].stage = :computing
+  @progress[number].compute = (@now, @now + @tasks[@jobs[number].task].compute_ticks)
+}
+
+fn Model.start_engine(edit self) {
+  if @copying() is not none { return }
+  finished = @job_in(:computed)
+  if @most_urgent() is some(next) and @free_half(@jobs[next].task) is some(half) {
+    must_yield = finished is some(other) and @jobs[other].priority < @jobs[next].priority
+    if not must_yield {
+      @start_load(next, half)
+      return
+    }
+  }
+
+  number = finished else return
+  @progress[number].stage = :unloading
+  @progress[number].unload = @copy_of(@tasks[@jobs[number].task].output_size)
+}
+
+fn Model.most_urgent(self) -> Int? {
+  List
+    .filled_by(@jobs.size, number => number)
+    .filter(number => @progress[number].stage == :unloaded and @jobs[number].release <= @now)
+    .map(number => (@jobs[number].priority, Int(@jobs[number].release), number))
+    .min()
+    .map(best => best.2)
+}
+
+fn Model.free_half(self, task: Int) -> Int? {
+  free = [@last_half, 1 - @last_half].filter(half => {
+    not @progress.any(job => job.half == half and job.stage is not :unloaded | :done)
+  })
+
+  with_code = free.filter(half => @code_in[half] == task)
+  if with_code.is_empty() { try free.last() } else { with_code[0] }
+}
+
+fn Model.start_load(edit self, number: Int, half: Int) {
+  job = @jobs[number]
+  skipped_code = @code_in[half] == job.task
+  bytes = job.input.size + if skipped_code { 0 } else { @tasks[job.task].code.size }
+  @progress[number] = Progress { stage: :loading, half, skipped_code, load: @copy_of(bytes) }
+  @code_in[half] = job.task
+  @last_half = half
+}
+
+fn Model.copy_of(self, bytes: Int) -> (Int, Int) {
+  var ticks = Int(@machine.setup_ticks), left = bytes
+  while left > 0 or ticks == 0 {
+    left -= @machine.bytes_per_tick
+    ticks += 1
+  }
+
+  (@now, @now + ticks)
+}

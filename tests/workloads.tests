@@ -1,0 +1,46 @@
+// Workloads for generated tests. Their numbers are small, so that ties are common and the model can
+// step through every tick.
+
+import overlap { Job, Machine, Task }
+import random
+
+pub data Workload { machine: Machine, tasks: List<Task>, jobs: List<Job> }
+
+const signal = "The quick brown fox jumps over the lazy dog"
+
+// Makes anything from an idle machine to an overloaded one, bound by its copies or its processor.
+pub fn random_workload(edit rng: random.Rng) -> Workload {
+  machine = Machine {
+    half_size: 18,  // The largest job fills it exactly.
+    bytes_per_tick: 1 + rng.below(4),
+    setup_ticks: rng.below(3),
+  }
+
+  longest_compute = 1 + rng.below(12)
+  tasks = List.filled_by(1 + rng.below(4), _ => Task {
+    code: List.filled_by(rng.below(7), _ => u8(rng.below(256))),
+    output_size: rng.below(7),
+    compute_ticks: 1 + rng.below(longest_compute),
+  })
+
+  count = rng.below(14)
+  period = 1 + rng.below(15 * count + 1)
+  var jobs = List<Job>()
+  for _ in 0..count {
+    from = rng.below(signal.size - 6)
+    jobs.push(Job {
+      task: rng.below(tasks.size),
+      priority: rng.below(4) - 1,
+      release: rng.below(period),
+      input: signal.bytes[from..from + rng.below(7)],
+    })
+  }
+
+  Workload { machine, tasks, jobs }
+}
+
+// Gives `check` a batch of workloads.
+pub fn for_workloads<E>(seed: u32, check: fn(Workload) fails E) fails E {
+  var rng = random.new(seed)
+  for _ in 0..20 { check(random_workload(edit rng)) }
+}
