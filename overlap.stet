@@ -4,6 +4,7 @@
 pub module
 
 import ./kernel/schedule
+import ./kernel/timeline
 import ./kernel/visit
 import ./kernel/workload
 
@@ -21,3 +22,5 @@ pub type Schedule = schedule.Schedule
 pub type Visit = visit.Visit
 pub type Half = visit.Half
 pub type Span = visit.Span
+pub type Activity = timeline.Activity
+pub type Phase = timeline.Phase

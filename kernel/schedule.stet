@@ -1,6 +1,7 @@
 // The kernel's decisions for a whole workload, and the ways to look at them.
 
 import ./planner
+import ./timeline { Activity }
 import ./visit { Visit }
 import ./workload { Job, Machine, Refusal, Task }
 
@@ -23,3 +24,9 @@ pub fn Schedule.visit(self, job: Size) -> Visit {
 
   @visits[@positions[job]]
 }
+
+// What the processor did, in order of time.
+pub fn Schedule.processor_timeline(self) -> List<Activity> { timeline.of_processor(@visits) }
+
+// The copy engine's loads and unloads, in order of time.
+pub fn Schedule.copy_timeline(self) -> List<Activity> { timeline.of_copy_engine(@visits) }

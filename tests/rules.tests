@@ -1,0 +1,73 @@
+// Checks the rules in NOTES.md on the timelines that a caller gets, with no model to compare with.
+
+import overlap { Activity, Phase, Schedule }
+import ./workloads { for_workloads }
+
+// The one entry that a job has for this phase.
+fn only(timeline: [Activity], job: Int, phase: Phase) -> Activity {
+  [entry] = timeline.filter(entry => entry.job == job and entry.phase == phase)
+    else panic("job {job} doesn't {phase} exactly once")
+  entry
+}
+
+test "every job loads, then computes, then unloads, once each and in one half" (seed: u32) {
+  for_workloads(seed, work => {
+    schedule = Schedule.new(work.machine, work.tasks, work.jobs)
+    copies = schedule.copy_timeline()
+    runs = schedule.processor_timeline()
+    expect copies.size == 2 * work.jobs.size and runs.size == work.jobs.size
+    for number, job in work.jobs {
+      load = only(copies, number, :load)
+      compute = only(runs, number, :compute)
+      unload = only(copies, number, :unload)
+      expect job.release <= load.span.start
+      expect load.span.end <= compute.span.start and compute.span.end <= unload.span.start
+      expect load.half == compute.half and compute.half == unload.half
+
+      visit = schedule.visit(number)
+      expect (load.span, compute.span, unload.span) == (visit.load, visit.compute, visit.unload)
+    }
+  })
+}
+
+test "each unit does one thing at a time, and never in the other's half" (seed: u32) {
+  for_workloads(seed, work => {
+    schedule = Schedule.new(work.machine, work.tasks, work.jobs)
+    copies = schedule.copy_timeline()
+    runs = schedule.processor_timeline()
+    for timeline in [copies, runs] {
+      for i in 1..timeline.size { expect timeline[i - 1].span.end <= timeline[i].span.start }
+    }
+
+    for transfer in copies {
+      for run in runs.filter(run => run.half == transfer.half) {
+        expect transfer.span.end <= run.span.start or run.span.end <= transfer.span.start
+      }
+    }
+  })
+}
+
+test "a half's results go out before anything else comes in" (seed: u32) {
+  for_workloads(seed, work => {
+    var tenants: [Size?; 2] = [none, none]
+    for transfer in Schedule.new(work.machine, work.tasks, work.jobs).copy_timeline() {
+      is_load = transfer.phase == :load
+      expect tenants[transfer.half] == if is_load { none } else { some(transfer.job) }
+      tenants[transfer.half] = if is_load { transfer.job } else { none }
+    }
+
+    expect tenants.all(tenant => tenant is none)
+  })
+}
+
+test "no load passes over a more urgent job that has been released" (seed: u32) {
+  for_workloads(seed, work => {
+    copies = Schedule.new(work.machine, work.tasks, work.jobs).copy_timeline()
+    loads = copies.filter(transfer => transfer.phase == :load)
+    for i, load in loads {
+      for later in loads[i + 1..].map(other => work.jobs[other.job]) {
+        expect later.release > load.span.start or later.priority >= work.jobs[load.job].priority
+      }
+    }
+  })
+}
