@@ -31,3 +31,6 @@
 - If both halves are free, a job gets the one that has its code. If both or neither have it, it gets
   the one used last or the other one, respectively. It never waits for a busy half to save a load.
 - "The right code" means the same task's. Two tasks with equal bytes don't share them.
+- A job that waits to compute is waiting for the job on the processor. One that waits for a load or
+  an unload is waiting for the job being copied or, if there's none, for the one on the processor.
+  The tick is blocking only if that job is strictly less urgent.

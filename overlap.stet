@@ -3,6 +3,7 @@
 
 pub module
 
+import ./kernel/blocking
 import ./kernel/schedule
 import ./kernel/timeline
 import ./kernel/visit
@@ -24,3 +25,4 @@ pub type Half = visit.Half
 pub type Span = visit.Span
 pub type Activity = timeline.Activity
 pub type Phase = timeline.Phase
+pub type Blocking = blocking.Blocking

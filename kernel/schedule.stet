@@ -1,5 +1,6 @@
 // The kernel's decisions for a whole workload, and the ways to look at them.
 
+import ./blocking { Blocking }
 import ./planner
 import ./timeline { Activity }
 import ./visit { Visit }
@@ -23,6 +24,13 @@ pub fn Schedule.visit(self, job: Size) -> Visit {
   require job < @positions.size
 
   @visits[@positions[job]]
+}
+
+// How long less urgent jobs kept the job at this position in the list of jobs waiting.
+pub fn Schedule.blocking(self, job: Size) -> Blocking {
+  require job < @positions.size
+
+  blocking.suffered_by(@visits, @positions[job])
 }
 
 // What the processor did, in order of time.

@@ -76,6 +76,26 @@ test "code that has been overwritten is loaded again" {
   expect code_use(jobs) == [(0, false), (1, false), (0, false), (1, false)]
 }
 
+test "an urgent job that finds both halves taken is blocked by both jobs" {
+  jobs = [job(slow, 5, 0), job(slow, 5, 0), job(quick, 5, 0), job(quick, 0, 3)]
+  expect outline(jobs)[2] == "job 3 in 0: 15-17 22-23 25-28"
+
+  blocking = Schedule.new(machine, tasks, jobs).blocking(3)
+  expect blocking == Blocking { before_load: 12, before_compute: 5, before_unload: 2 }
+  expect blocking.total() == 19
+}
+
+test "a less urgent load can hold up an urgent job's results" {
+  jobs = [job(slow, 0, 0), job(quick, 5, 11, "abc")]
+  expect Schedule.new(machine, tasks, jobs).blocking(0)
+    == Blocking { before_load: 0, before_compute: 0, before_unload: 4 }
+}
+
+test "waiting for jobs that are at least as urgent isn't blocking" {
+  jobs = [job(slow, 0, 0), job(slow, 1, 0), job(quick, 1, 3)]
+  expect Schedule.new(machine, tasks, jobs).blocking(2).total() == 0
+}
+
 test "a schedule may end on the last tick that an Int can count, but not after it" {
   ends_in_time = Job { ..job(slow, 0, 0), release: Int.max_value() - 15 }
   expect Schedule.new(machine, tasks, [ends_in_time]).visit(0).unload.end == Int.max_value()

@@ -4,7 +4,7 @@ import ./workloads { for_workloads }
 
 fn pair(span: Span) -> (Int, Int) { (span.start, span.end) }
 
-test "every job gets the same half and times as in the model" (seed: u32) {
+test "every job gets the same half, times and blocking as in the model" (seed: u32) {
   for_workloads(seed, work => {
     schedule = Schedule.new(work.machine, work.tasks, work.jobs)
     expect schedule.visits.size == work.jobs.size
@@ -15,6 +15,10 @@ test "every job gets the same half and times as in the model" (seed: u32) {
       expect pair(visit.load) == expected.load
       expect pair(visit.compute) == expected.compute
       expect pair(visit.unload) == expected.unload
+
+      blocking = schedule.blocking(job)
+      expect [blocking.before_load, blocking.before_compute, blocking.before_unload]
+        == expected.blocked
     }
   })
 }

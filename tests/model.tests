@@ -14,6 +14,7 @@ pub data Progress {
   load: (Int, Int) = (0, 0),
   compute: (Int, Int) = (0, 0),
   unload: (Int, Int) = (0, 0),
+  blocked: [Int; 3] = [0, 0, 0],  // Before its load, its compute and its unload.
 }
 
 type Model {
@@ -33,6 +34,7 @@ pub fn simulate_ticks(machine: Machine, tasks: [Task], jobs: [Job]) -> List<Prog
     model.finish_phases()
     model.start_processor()
     model.start_engine()
+    model.count_blocking()
     model.now += 1
   }
 
@@ -96,7 +98,8 @@ fn Model.start_load(edit self, number: Int, half: Int) {
   job = @jobs[number]
   skipped_code = @code_in[half] == job.task
   bytes = job.input.size + if skipped_code { 0 } else { @tasks[job.task].code.size }
-  @progress[number] = Progress { stage: :loading, half, skipped_code, load: @copy_of(bytes) }
+  load = @copy_of(bytes)
+  @progress[number] = Progress { ..@progress[number], stage: :loading, half, skipped_code, load }
   @code_in[half] = job.task
   @last_half = half
 }
@@ -109,4 +112,18 @@ fn Model.copy_of(self, bytes: Int) -> (Int, Int) {
   }
 
   (@now, @now + ticks)
+}
+
+fn Model.count_blocking(edit self) {
+  for number, job in @jobs {
+    (phase, holder) = match @progress[number].stage {
+      :unloaded if job.release <= @now => (0, @copying() else @job_in(:computing))
+      :loaded => (1, @job_in(:computing))
+      :computed => (2, @copying())
+      else => continue
+    }
+
+    other = holder else panic("job {number} waits for nothing")
+    if @jobs[other].priority > job.priority { @progress[number].blocked[phase] += 1 }
+  }
 }

@@ -71,3 +71,34 @@ test "no load passes over a more urgent job that has been released" (seed: u32) 
     }
   })
 }
+
+test "at most two less urgent jobs compute between a job's release and its turn" (seed: u32) {
+  for_workloads(seed, work => {
+    schedule = Schedule.new(work.machine, work.tasks, work.jobs)
+    runs = schedule.processor_timeline()
+    for i, run in runs {
+      job = work.jobs[run.job]
+      blockers = runs[..i].count(earlier => {
+        earlier.span.end > job.release and work.jobs[earlier.job].priority > job.priority
+      })
+
+      expect blockers <= 2
+    }
+  })
+}
+
+test "all of the most urgent job's waiting is blocking, and none of the least's" (seed: u32) {
+  for_workloads(seed, work => {
+    schedule = Schedule.new(work.machine, work.tasks, work.jobs)
+    for visit in schedule.visits {
+      working = visit.load.ticks() + visit.compute.ticks() + visit.unload.ticks()
+      waiting = visit.response_ticks() - working
+      blocked = schedule.blocking(visit.job).total()
+      expect 0 <= blocked <= waiting
+
+      less_urgent = work.jobs.count(job => job.priority > visit.priority)
+      if less_urgent == 0 { expect blocked == 0 }
+      if less_urgent == work.jobs.size - 1 { expect blocked == waiting }
+    }
+  })
+}

@@ -1,0 +1,59 @@
+// Measures how long less urgent jobs kept a job waiting.
+//
+// A job that waits to compute is waiting for the job on the processor. One that waits for a load or
+// an unload is waiting for the job that's being copied. If the copy engine is idle, both halves are
+// full, and so it's waiting for the job on the processor to finish with one.
+
+import ./visit { Span, Visit }
+
+// The ticks for which a job waited on less urgent ones, before each of its phases.
+pub data Blocking { before_load: Int, before_compute: Int, before_unload: Int }
+
+pub fn Blocking.total(self) -> Int { @before_load + @before_compute + @before_unload }
+
+// `visits` are in the order that they ran.
+pub fn suffered_by(visits: [Visit], position: Size) -> Blocking {
+  require position < visits.size
+
+  visit = visits[position]
+  var blocking = Blocking {
+    before_load: before_load(visits, position),
+    before_compute: 0,
+    before_unload: 0,
+  }
+
+  // Once a job is loaded, only its neighbors in the other half can get in its way.
+  unload_wait = Span { start: visit.compute.end, end: visit.unload.start }
+  if visits.get(position - 1) is some(previous) and previous.priority > visit.priority {
+    blocking.before_compute = visit.compute.start - visit.load.end
+    blocking.before_unload += shared_ticks(unload_wait, previous.unload)
+  }
+
+  if visits.get(position + 1) is some(next) and next.priority > visit.priority {
+    blocking.before_unload += shared_ticks(unload_wait, next.load)
+  }
+
+  blocking
+}
+
+// No less urgent job starts to load while this one waits. So only the last two that started before
+// its release can block it, however long it waits.
+fn before_load(visits: [Visit], position: Size) -> Int {
+  visit = visits[position]
+  wait = Span { start: visit.release, end: visit.load.start }
+  if wait.ticks() == 0 { return 0 }
+
+  started = visits[..position].partition_point(earlier => earlier.load.start < visit.release)
+  var ticks = 0
+  for resident in max(started - 2, 0)..started {
+    holder = visits[resident]
+    if holder.priority <= visit.priority { continue }
+    both_halves_full = Span { start: visits[resident + 1].load.end, end: holder.compute.end }
+    for held in [holder.load, both_halves_full, holder.unload] { ticks += shared_ticks(wait, held) }
+  }
+
+  ticks
+}
+
+// A span that ends before it starts shares nothing.
+fn shared_ticks(a: Span, b: Span) -> Int { max(min(a.end, b.end) - max(a.start, b.start), 0) }
