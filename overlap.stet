@@ -4,14 +4,16 @@
 pub module
 
 import ./kernel/blocking
+import ./kernel/local_memory
+import ./kernel/runner
 import ./kernel/schedule
 import ./kernel/timeline
 import ./kernel/visit
 import ./kernel/workload
 
-pub type Positive = workload.Positive
-
+// What goes in.
 pub type Ticks = workload.Ticks
+pub type Positive = workload.Positive
 pub type Machine = workload.Machine
 pub type Task = workload.Task
 pub type Job = workload.Job
@@ -19,6 +21,7 @@ pub type Refusal = workload.Refusal
 pub type UnknownTask = workload.UnknownTask
 pub type TooLarge = workload.TooLarge
 
+// The timing. `Schedule.new` works it out without running any job.
 pub type Schedule = schedule.Schedule
 pub type Visit = visit.Visit
 pub type Half = visit.Half
@@ -26,3 +29,19 @@ pub type Span = visit.Span
 pub type Activity = timeline.Activity
 pub type Phase = timeline.Phase
 pub type Blocking = blocking.Blocking
+
+// The bytes.
+pub type Work = local_memory.Work
+pub type Report = runner.Report
+
+// Schedules the jobs, which may be in any order, and runs each of them. `program` stands for the
+// processor: it's called once for each job, and fills in an output that starts as zeros. If it
+// fails, the run ends with its failure. A workload that's refused never reaches it.
+pub fn run<E>(
+  machine: Machine,
+  tasks: [Task],
+  jobs: [Job],
+  program: fn(Work, edit [u8]) fails E,
+) -> Report fails Refusal | E {
+  runner.run(machine, tasks, jobs, program)
+}

@@ -11,24 +11,26 @@ pub fn of_processor(visits: [Visit]) -> List<Activity> {
   visits.map(visit => activity(visit, :compute))
 }
 
-// A job's unload comes either just before or just after the next job's load.
 pub fn of_copy_engine(visits: [Visit]) -> List<Activity> {
-  var copies = List<Activity>()
-  copies.reserve(2 * visits.size)
-  for position, visit in visits {
-    if position == 0 {
-      copies.push(activity(visit, :load))
-    } else if visits[position - 1].unload.start < visit.load.start {
-      copies.push(activity(visits[position - 1], :unload))
-      copies.push(activity(visit, :load))
-    } else {
-      copies.push(activity(visit, :load))
-      copies.push(activity(visits[position - 1], :unload))
-    }
-  }
+  List.filled_by(2 * visits.size, number => {
+    (position, phase) = nth_copy(visits, number)
+    activity(visits[position], phase)
+  })
+}
 
-  if visits.last() is some(last) { copies.push(activity(last, :unload)) }
-  copies
+// Returns the position of the visit that the copy engine's nth copy is for, and which copy that is.
+// Between the first load and the last unload, copies come in pairs: a job's unload and the next
+// job's load, in either order.
+pub fn nth_copy(visits: [Visit], number: Size) -> (Size, Phase) {
+  require number < 2 * visits.size
+
+  if number == 0 { return (0, :load) }
+  next = (number + 1) / 2
+  if next == visits.size { return (next - 1, :unload) }
+
+  unload_leads = visits[next - 1].unload.start < visits[next].load.start
+  is_first_of_pair = number % 2 == 1
+  if unload_leads == is_first_of_pair { (next - 1, :unload) } else { (next, :load) }
 }
 
 fn activity(visit: Visit, phase: Phase) -> Activity {
