@@ -41,11 +41,8 @@ pub fn suffered_by(visits: [Visit], position: Size) -> Blocking {
 fn before_load(visits: [Visit], position: Size) -> Int {
   visit = visits[position]
   wait = Span { start: visit.release, end: visit.load.start }
-  if wait.ticks() == 0 { return 0 }
-
-  started = visits[..position].partition_point(earlier => earlier.load.start < visit.release)
   var ticks = 0
-  for resident in max(started - 2, 0)..started {
+  for resident in max(visit.loads_before_release - 2, 0)..visit.loads_before_release {
     holder = visits[resident]
     if holder.priority <= visit.priority { continue }
     both_halves_full = Span { start: visits[resident + 1].load.end, end: holder.compute.end }

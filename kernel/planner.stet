@@ -67,6 +67,7 @@ fn Planner.place(edit self, machine: Machine, task: Task, job: Job, offer: Offer
     task: job.task,
     priority: job.priority,
     release: job.release,
+    loads_before_release: offer.loads_before_release,
     half,
     skipped_code,
     load,

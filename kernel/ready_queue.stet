@@ -3,23 +3,26 @@
 import ./workload { Job, Ticks }
 
 // The job that should be loaded next, and the earliest tick at which that can start.
-pub data Offer { job: Size, at: Ticks }
+pub data Offer { job: Size, at: Ticks, loads_before_release: Size }
 
 // `arrival` is a position in `arrivals`, so it also breaks ties between equal priorities.
 type Waiting { priority: Int, arrival: Size }
 
+// The count is filled in when the job is released.
+type Arrival { job: Size, loads_before_release: Size = 0 }
+
 pub type ReadyQueue {
   jobs: [Job],
-  arrivals: List<Int>,  // The jobs' numbers, in order of release.
-  released: Size = 0,   // How many of those have been released by `now`.
+  arrivals: List<Arrival>,  // In order of release.
+  released: Size = 0,       // How many of those have been released by `now`.
   waiting: Heap<Waiting> = Heap(),
   now: Ticks = 0,
 }
 
 pub fn ReadyQueue.new(jobs: [Job]) -> ReadyQueue {
-  var arrivals = List.filled_by(jobs.size, number => number)
+  var arrivals = List.filled_by(jobs.size, job => Arrival { job })
   if not jobs.is_sorted_by(job => job.release) {
-    arrivals.sort_by_int(number => jobs[number].release)
+    arrivals.sort_by_int(arrival => jobs[arrival.job].release)
   }
 
   ReadyQueue { jobs, arrivals }
@@ -30,18 +33,19 @@ pub fn ReadyQueue.new(jobs: [Job]) -> ReadyQueue {
 pub fn ReadyQueue.offer(edit self, earliest: Ticks) -> Offer? {
   @now = max(@now, earliest)
   if @waiting.is_empty() {
-    @now = max(@now, @jobs[try @arrivals.get(@released)].release)
+    @now = max(@now, @jobs[(try @arrivals.get(@released)).job].release)
   }
 
   while @released < @arrivals.size {
-    job = @jobs[@arrivals[@released]]
+    job = @jobs[@arrivals[@released].job]
     if job.release > @now { break }
+    @arrivals[@released].loads_before_release = @released - @waiting.size
     @waiting.push(Waiting { priority: job.priority, arrival: @released }, goes_before)
     @released += 1
   }
 
-  first = try @waiting.peek()
-  Offer { job: @arrivals[first.arrival], at: @now }
+  first = @arrivals[(try @waiting.peek()).arrival]
+  Offer { job: first.job, at: @now, loads_before_release: first.loads_before_release }
 }
 
 // Removes the job that was last offered.

@@ -31,7 +31,18 @@ test "time skips to the next release when nothing is waiting" {
 test "an offer that isn't accepted can be overtaken, and time never runs back" {
   jobs = [job(5, 10), job(1, 12)]
   var queue = ReadyQueue.new(jobs)
-  expect queue.offer(0) == Offer { job: 0, at: 10 }
-  expect queue.offer(4) == Offer { job: 0, at: 10 }
-  expect queue.offer(12) == Offer { job: 1, at: 12 }
+  expect queue.offer(0) == Offer { job: 0, at: 10, loads_before_release: 0 }
+  expect queue.offer(4) == Offer { job: 0, at: 10, loads_before_release: 0 }
+  expect queue.offer(12) == Offer { job: 1, at: 12, loads_before_release: 0 }
+}
+
+test "an offer says how many jobs had been accepted before its job's release" {
+  jobs = [job(5, 0), job(5, 0), job(9, 1), job(0, 11)]
+  var queue = ReadyQueue.new(jobs), counts = List<(Size, Size)>()
+  while queue.offer(10 * counts.size) is some(offer) {
+    queue.accept()
+    counts.push((offer.job, offer.loads_before_release))
+  }
+
+  expect counts == [(0, 0), (1, 0), (3, 2), (2, 1)]
 }

@@ -15,6 +15,7 @@ pub data Visit {
   task: Size,
   priority: Int,
   release: Ticks,
+  loads_before_release: Size,  // How many visits had begun before that tick.
   half: Half,
   skipped_code: Bool,  // The half already held the code, so only the input was loaded.
   load: Span,

@@ -15,6 +15,7 @@ test "every job gets the same half, times and blocking as in the model" (seed: u
       expect pair(visit.load) == expected.load
       expect pair(visit.compute) == expected.compute
       expect pair(visit.unload) == expected.unload
+      expect visit.loads_before_release == schedule.visits.count(v => v.load.start < visit.release)
 
       blocking = schedule.blocking(job)
       expect [blocking.before_load, blocking.before_compute, blocking.before_unload]
