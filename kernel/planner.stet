@@ -5,6 +5,7 @@
 // that a later job can change is to push that unload back, by getting to the copy engine first.
 
 import ./ready_queue { Offer, ReadyQueue }
+import ./rules
 import ./visit { Half, Span, Visit }
 import ./workload { Job, Machine, Positive, Refusal, Task, Ticks }
 
@@ -14,13 +15,23 @@ type Planner {
   code_in: [Size?; 2] = [none, none],  // The task whose code each half holds.
 }
 
+spec fn Planner.is_valid(self) -> Bool {
+  rules.is_safe(@visits)
+    and (every i in 0..@visits.size - 1 { @visits[i].unload.end <= @engine_free })
+    and if @visits.last() is some(last) { last.load.end <= @engine_free <= last.unload.start }
+}
+
 // Returns a visit for each job, in the order that they run.
 pub fn plan(machine: Machine, tasks: [Task], jobs: [Job]) -> List<Visit> fails Refusal {
+  claim if succeeds { rules.is_safe(result) }
+
   workload.check_jobs(machine, tasks, jobs)
 
   var planner = Planner {}, queue = ReadyQueue.new(jobs)
   planner.visits.reserve(jobs.size)
   while queue.offer(planner.engine_free) is some(first_offer) {
+    invariant planner.is_valid()
+
     var offer = first_offer
     if planner.visits.last() is some(last) and unloads_first(last, jobs[offer.job], offer.at) {
       // A more urgent job may be released during the unload, so the choice is made again.
@@ -44,6 +55,9 @@ fn unloads_first(last: Visit, next: Job, at: Ticks) -> Bool {
 
 // Starts a job's load at the time of its offer.
 fn Planner.place(edit self, machine: Machine, task: Task, job: Job, offer: Offer) fails Refusal {
+  proved require @is_valid() and offer.at >= @engine_free and offer.at >= job.release
+  claim if succeeds { @is_valid() }
+
   half = @half_for(job, offer.at)
   skipped_code = @code_in[half] == job.task
   code_size = if skipped_code { 0 } else { task.code.size }

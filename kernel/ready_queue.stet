@@ -18,6 +18,9 @@ pub type ReadyQueue {
   waiting: Heap<Waiting> = Heap(),
   now: Ticks = 0,
 }
+  claim @released <= @arrivals.size and every arrival in @arrivals { arrival.job < @jobs.size }
+  claim every i in 0..@released { @jobs[@arrivals[i].job].release <= @now }
+  claim every entry in @waiting.items() { entry.arrival < @released }
 
 pub fn ReadyQueue.new(jobs: [Job]) -> ReadyQueue {
   var arrivals = List.filled_by(jobs.size, job => Arrival { job })
@@ -31,6 +34,10 @@ pub fn ReadyQueue.new(jobs: [Job]) -> ReadyQueue {
 // Moves time on to `earliest`, or further if no job has been released by then, and returns the most
 // urgent released job without removing it. Returns none once every job has been removed.
 pub fn ReadyQueue.offer(edit self, earliest: Ticks) -> Offer? {
+  claim if result is some(offer) {
+    offer.at >= earliest and offer.at >= @jobs[offer.job].release
+  }
+
   @now = max(@now, earliest)
   if @waiting.is_empty() {
     @now = max(@now, @jobs[(try @arrivals.get(@released)).job].release)

@@ -2,6 +2,7 @@
 
 import ./blocking { Blocking }
 import ./planner
+import ./rules
 import ./timeline { Activity }
 import ./visit { Visit }
 import ./workload { Job, Machine, Refusal, Task }
@@ -10,6 +11,7 @@ pub type Schedule {
   pub readonly visits: List<Visit>,  // One for each job, in the order that they ran.
   positions: List<Size>,             // Where each job is in `visits`.
 }
+  claim rules.is_safe(@visits)
 
 // Works out the timing alone. It moves no bytes, and only looks at how many there are.
 pub fn Schedule.new(machine: Machine, tasks: [Task], jobs: [Job]) -> Schedule fails Refusal {
