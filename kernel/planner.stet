@@ -24,13 +24,22 @@ spec fn Planner.is_valid(self) -> Bool {
 // Returns a visit for each job, in the order that they run.
 pub fn plan(machine: Machine, tasks: [Task], jobs: [Job]) -> List<Visit> fails Refusal {
   claim if succeeds { rules.is_safe(result) }
+  claim if succeeds {
+    rules.runs_each_once(result, jobs) and rules.loads_most_urgent_first(result)
+  }
 
   workload.check_jobs(machine, tasks, jobs)
 
   var planner = Planner {}, queue = ReadyQueue.new(jobs)
   planner.visits.reserve(jobs.size)
   while queue.offer(planner.engine_free) is some(first_offer) {
-    invariant planner.is_valid()
+    invariant planner.is_valid() and identical(queue.jobs, jobs)
+    invariant queue.accepted == planner.visits.map(visit => visit.job)
+    invariant rules.are_of(planner.visits, jobs) and rules.loads_most_urgent_first(planner.visits)
+    invariant every number, job in jobs {
+      queue.accepted.has(number)
+        or every visit in planner.visits { rules.may_pass(visit, job.priority, job.release) }
+    }
 
     var offer = first_offer
     if planner.visits.last() is some(last) and unloads_first(last, jobs[offer.job], offer.at) {
@@ -56,7 +65,15 @@ fn unloads_first(last: Visit, next: Job, at: Ticks) -> Bool {
 // Starts a job's load at the time of its offer.
 fn Planner.place(edit self, machine: Machine, task: Task, job: Job, offer: Offer) fails Refusal {
   proved require @is_valid() and offer.at >= @engine_free and offer.at >= job.release
-  claim if succeeds { @is_valid() }
+  claim if succeeds { @is_valid() and @visits.size == old @visits.size + 1 }
+  claim if succeeds {
+    every i, before in old @visits { @visits[i] == Visit { ..before, unload: @visits[i].unload } }
+  }
+
+  claim if succeeds and @visits.last() is some(added) {
+    (added.job, added.load.start) == (offer.job, offer.at)
+      and (added.task, added.priority, added.release) == (job.task, job.priority, job.release)
+  }
 
   half = @half_for(job, offer.at)
   skipped_code = @code_in[half] == job.task

@@ -12,17 +12,43 @@ type Waiting { priority: Int, arrival: Size }
 type Arrival { job: Size, loads_before_release: Size = 0 }
 
 pub type ReadyQueue {
-  jobs: [Job],
+  pub readonly jobs: [Job],
   arrivals: List<Arrival>,  // In order of release.
   released: Size = 0,       // How many of those have been released by `now`.
   waiting: Heap<Waiting> = Heap(),
   now: Ticks = 0,
+  pub readonly accepted: ProofOnly<List<Size>> = proof_only([]),
 }
-  claim @released <= @arrivals.size and every arrival in @arrivals { arrival.job < @jobs.size }
+  // Each job arrives once, in order of release.
+  claim @released <= @arrivals.size == @jobs.size
+  claim every arrival in @arrivals { arrival.job < @jobs.size }
+  claim @arrivals.all_distinct(arrival => arrival.job)
+  claim every job in 0..@jobs.size {
+    any arrival in @arrivals { arrival.job == job }
+  }
+  claim every j in 0..@arrivals.size {
+    every i in 0..j {
+      @jobs[@arrivals[i].job].release <= @jobs[@arrivals[j].job].release
+    }
+  }
   claim every i in 0..@released { @jobs[@arrivals[i].job].release <= @now }
-  claim every entry in @waiting.items() { entry.arrival < @released }
+
+  // The heap has exactly the jobs that have been released and not accepted.
+  claim is_heap(@waiting.items(), goes_before)
+  claim @waiting.items().all_distinct(entry => entry.arrival)
+  claim every entry in @waiting.items() {
+    entry.arrival < @released
+      and entry.priority == @jobs[@arrivals[entry.arrival].job].priority
+      and not @accepted.has(@arrivals[entry.arrival].job)
+  }
+  claim every i in 0..@released {
+    @accepted.has(@arrivals[i].job) or any entry in @waiting.items() { entry.arrival == i }
+  }
+  claim every i in @released..@arrivals.size { not @accepted.has(@arrivals[i].job) }
 
 pub fn ReadyQueue.new(jobs: [Job]) -> ReadyQueue {
+  claim result.accepted.is_empty() and identical(result.jobs, jobs)
+
   var arrivals = List.filled_by(jobs.size, job => Arrival { job })
   if not jobs.is_sorted_by(job => job.release) {
     arrivals.sort_by_int(arrival => jobs[arrival.job].release)
@@ -34,8 +60,18 @@ pub fn ReadyQueue.new(jobs: [Job]) -> ReadyQueue {
 // Moves time on to `earliest`, or further if no job has been released by then, and returns the most
 // urgent released job without removing it. Returns none once every job has been removed.
 pub fn ReadyQueue.offer(edit self, earliest: Ticks) -> Offer? {
+  claim identical(@jobs, old @jobs) and identical(@accepted, old @accepted)
   claim if result is some(offer) {
-    offer.at >= earliest and offer.at >= @jobs[offer.job].release
+    offer.job < @jobs.size
+      and not @accepted.has(offer.job)
+      and @offered() == offer.job
+      and offer.at >= earliest
+      and offer.at >= @jobs[offer.job].release
+      and every number, job in @jobs {
+        @accepted.has(number) or job.release > offer.at or job.priority >= @jobs[offer.job].priority
+      }
+  } else {
+    every number in 0..@jobs.size { @accepted.has(number) }
   }
 
   @now = max(@now, earliest)
@@ -58,8 +94,16 @@ pub fn ReadyQueue.offer(edit self, earliest: Ticks) -> Offer? {
 // Removes the job that was last offered.
 pub fn ReadyQueue.accept(edit self) {
   require @waiting.size > 0
+  claim identical(@jobs, old @jobs)
+  claim @accepted == old @accepted + [(old self).offered()]
 
+  @accepted = proof_only(@accepted + [@offered()])
   @waiting.pop(goes_before)
+}
+
+pub spec fn ReadyQueue.offered(self) -> Size {
+  first = @waiting.items().first() else return 0
+  @arrivals.get(first.arrival)?.job else 0
 }
 
 fn goes_before(a: Waiting, b: Waiting) -> Bool {

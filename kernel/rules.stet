@@ -1,6 +1,7 @@
 // The rules that a schedule is proved to keep. Nothing here is compiled.
 
 import ./visit { Span, Visit }
+import ./workload { Job }
 
 pub spec fn are_apart(a: Span, b: Span) -> Bool { a.end <= b.start or b.end <= a.start }
 
@@ -28,4 +29,29 @@ pub spec fn is_safe(visits: [Visit]) -> Bool {
       // A job's results are out before the next job but one starts to load.
       every i in 0..j - 1 { visits[i].unload.end <= visits[j].load.start }
     }
+}
+
+// Each visit is for a different job, and gives that job's own task, priority and release.
+pub spec fn are_of(visits: [Visit], jobs: [Job]) -> Bool {
+  visits.all_distinct(visit => visit.job) and every visit in visits {
+    jobs.get(visit.job) is some(job)
+      and (visit.task, visit.priority, visit.release) == (job.task, job.priority, job.release)
+  }
+}
+
+pub spec fn runs_each_once(visits: [Visit], jobs: [Job]) -> Bool {
+  are_of(visits, jobs) and every job in 0..jobs.size {
+    any visit in visits { visit.job == job }
+  }
+}
+
+// Whether a load was right to go ahead of a job that was still to be loaded.
+pub spec fn may_pass(visit: Visit, priority: Int, release: Int) -> Bool {
+  release > visit.load.start or priority >= visit.priority
+}
+
+pub spec fn loads_most_urgent_first(visits: [Visit]) -> Bool {
+  every j in 0..visits.size {
+    every i in 0..j { may_pass(visits[i], visits[j].priority, visits[j].release) }
+  }
 }

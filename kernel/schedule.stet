@@ -15,9 +15,21 @@ pub type Schedule {
 
 // Works out the timing alone. It moves no bytes, and only looks at how many there are.
 pub fn Schedule.new(machine: Machine, tasks: [Task], jobs: [Job]) -> Schedule fails Refusal {
+  claim if succeeds { rules.runs_each_once(result.visits, jobs) }
+  claim if succeeds { rules.loads_most_urgent_first(result.visits) }
+  claim if succeeds {
+    every job in 0..jobs.size { result.visit(job).job == job }
+  }
+
   visits = planner.plan(machine, tasks, jobs)
   var positions = List<Size>.filled(jobs.size, 0)
-  for position, visit in visits { positions[visit.job] = position }
+  for position, visit in visits {
+    invariant positions.size == jobs.size
+      and every i in 0..position { positions[visits[i].job] == i }
+
+    positions[visit.job] = position
+  }
+
   Schedule { visits, positions }
 }
 
