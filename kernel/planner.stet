@@ -17,13 +17,23 @@ type Planner {
 
 spec fn Planner.is_valid(self) -> Bool {
   rules.is_safe(@visits)
+    and rules.skips_just_the_code_that_is_there(@visits)
+    and (every half in 0..2 {
+      every task: Size {
+        (@code_in[half] == task) == rules.left_code(@visits, half, task)
+      }
+    })
     and (every i in 0..@visits.size - 1 { @visits[i].unload.end <= @engine_free })
     and if @visits.last() is some(last) { last.load.end <= @engine_free <= last.unload.start }
 }
 
 // Returns a visit for each job, in the order that they run.
 pub fn plan(machine: Machine, tasks: [Task], jobs: [Job]) -> List<Visit> fails Refusal {
-  claim if succeeds { rules.is_safe(result) }
+  claim if succeeds {
+    rules.is_safe(result) and rules.skips_just_the_code_that_is_there(result)
+  }
+
+  claim if succeeds { rules.all_take_their_time(result, machine, tasks, jobs) }
   claim if succeeds {
     rules.runs_each_once(result, jobs) and rules.loads_most_urgent_first(result)
   }
@@ -36,6 +46,7 @@ pub fn plan(machine: Machine, tasks: [Task], jobs: [Job]) -> List<Visit> fails R
     invariant planner.is_valid() and identical(queue.jobs, jobs)
     invariant queue.accepted == planner.visits.map(visit => visit.job)
     invariant rules.are_of(planner.visits, jobs) and rules.loads_most_urgent_first(planner.visits)
+    invariant rules.all_take_their_time(planner.visits, machine, tasks, jobs)
     invariant every number, job in jobs {
       queue.accepted.has(number)
         or every visit in planner.visits { rules.may_pass(visit, job.priority, job.release) }
@@ -67,12 +78,16 @@ fn Planner.place(edit self, machine: Machine, task: Task, job: Job, offer: Offer
   proved require @is_valid() and offer.at >= @engine_free and offer.at >= job.release
   claim if succeeds { @is_valid() and @visits.size == old @visits.size + 1 }
   claim if succeeds {
-    every i, before in old @visits { @visits[i] == Visit { ..before, unload: @visits[i].unload } }
+    every i, before in old @visits {
+      @visits[i] == Visit { ..before, unload: @visits[i].unload }
+        and @visits[i].unload.ticks() == before.unload.ticks()
+    }
   }
 
   claim if succeeds and @visits.last() is some(added) {
     (added.job, added.load.start) == (offer.job, offer.at)
       and (added.task, added.priority, added.release) == (job.task, job.priority, job.release)
+      and rules.takes_its_time(added, machine, task, job)
   }
 
   half = @half_for(job, offer.at)

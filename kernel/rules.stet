@@ -1,7 +1,7 @@
 // The rules that a schedule is proved to keep. Nothing here is compiled.
 
 import ./visit { Span, Visit }
-import ./workload { Job }
+import ./workload { Job, Machine, Task }
 
 pub spec fn are_apart(a: Span, b: Span) -> Bool { a.end <= b.start or b.end <= a.start }
 
@@ -53,5 +53,47 @@ pub spec fn may_pass(visit: Visit, priority: Int, release: Int) -> Bool {
 pub spec fn loads_most_urgent_first(visits: [Visit]) -> Bool {
   every j in 0..visits.size {
     every i in 0..j { may_pass(visits[i], visits[j].priority, visits[j].release) }
+  }
+}
+
+// Whether the last of these visits to use a half left this task's code there.
+pub spec fn left_code(visits: [Visit], half: Int, task: Int) -> Bool {
+  any i in 0..visits.size {
+    visits[i].half == half
+      and visits[i].task == task
+      and every k in i + 1..visits.size { visits[k].half != half }
+  }
+}
+
+pub spec fn skips_just_the_code_that_is_there(visits: [Visit]) -> Bool {
+  every j, visit in visits {
+    visit.skipped_code == left_code(visits[..j], visit.half, visit.task)
+  }
+}
+
+// A copy lasts long enough for its setup and its bytes, and a tick less wouldn't do.
+pub spec fn is_copy_of(machine: Machine, span: Span, bytes: Int) -> Bool {
+  moving = span.end - span.start - machine.setup_ticks
+  moving * machine.bytes_per_tick >= bytes
+    and (span.end - span.start == 1 or (moving - 1) * machine.bytes_per_tick < bytes)
+}
+
+pub spec fn takes_its_time(visit: Visit, machine: Machine, task: Task, job: Job) -> Bool {
+  code_size = if visit.skipped_code { 0 } else { task.code.size }
+  is_copy_of(machine, visit.load, code_size + job.input.size)
+    and visit.compute.end - visit.compute.start == task.compute_ticks
+    and is_copy_of(machine, visit.unload, task.output_size)
+}
+
+pub spec fn all_take_their_time(
+  visits: [Visit],
+  machine: Machine,
+  tasks: [Task],
+  jobs: [Job],
+) -> Bool {
+  every visit in visits {
+    jobs.get(visit.job) is some(job)
+      and tasks.get(job.task) is some(task)
+      and takes_its_time(visit, machine, task, job)
   }
 }
