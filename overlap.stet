@@ -5,6 +5,7 @@ pub module
 
 import ./kernel/blocking
 import ./kernel/local_memory
+import ./kernel/rules
 import ./kernel/runner
 import ./kernel/schedule
 import ./kernel/timeline
@@ -43,5 +44,10 @@ pub fn run<E>(
   jobs: [Job],
   program: fn(Work, edit [u8]) fails E,
 ) -> Report fails Refusal | E {
+  claim if succeeds { rules.runs_each_once(result.schedule.visits, jobs) }
+  claim if succeeds {
+    rules.all_take_their_time(result.schedule.visits, machine, tasks, jobs)
+  }
+
   runner.run(machine, tasks, jobs, program)
 }

@@ -2,6 +2,8 @@
 
 import ./kernel/rules { are_apart }
 import ./kernel/schedule { Schedule }
+import ./kernel/timeline { Activity, Phase }
+import ./kernel/visit { Span, Visit }
 
 pub proof fn the_copy_engine_never_touches_the_half_in_use(schedule: Schedule) {
   claim every transfer in schedule.copy_timeline() {
@@ -19,4 +21,38 @@ pub proof fn each_unit_does_one_thing_at_a_time(schedule: Schedule) {
   claim every entry in runs + copies { entry.span.start < entry.span.end }
   claim every i in 1..runs.size { runs[i - 1].span.end <= runs[i].span.start }
   claim every i in 1..copies.size { copies[i - 1].span.end <= copies[i].span.start }
+}
+
+spec fn shows(entry: Activity, visit: Visit, phase: Phase, span: Span) -> Bool {
+  (entry.job, entry.half, entry.phase, entry.span) == (visit.job, visit.half, phase, span)
+}
+
+// With their sizes, this leaves the timelines no room for anything else.
+pub proof fn the_timelines_show_every_phase(schedule: Schedule, position: Size) {
+  require position < schedule.visits.size
+
+  spec visit = schedule.visits[position]
+  spec copies = schedule.copy_timeline()
+
+  claim shows(schedule.processor_timeline()[position], visit, :compute, visit.compute)
+  claim shows(copies[2 * position], visit, :load, visit.load)
+    or shows(copies[2 * position - 1], visit, :load, visit.load)
+  claim shows(copies[2 * position + 1], visit, :unload, visit.unload)
+    or shows(copies[2 * position + 2], visit, :unload, visit.unload)
+}
+
+// Whether an earlier job is less urgent, and still in local memory when a later one is released.
+spec fn is_in_the_way(earlier: Visit, later: Visit) -> Bool {
+  earlier.priority > later.priority and earlier.unload.end > later.release
+}
+
+// Any two that are in a job's way ran one right after the other, so there can't be a third.
+pub proof fn at_most_two_less_urgent_jobs_go_first(schedule: Schedule, i: Size, j: Size, k: Size) {
+  require i < j < k < schedule.visits.size
+
+  spec visits = schedule.visits
+
+  claim if is_in_the_way(visits[i], visits[k]) and is_in_the_way(visits[j], visits[k]) {
+    j == i + 1
+  }
 }

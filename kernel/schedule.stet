@@ -12,6 +12,7 @@ pub type Schedule {
   positions: List<Size>,             // Where each job is in `visits`.
 }
   claim rules.is_safe(@visits)
+  claim rules.loads_most_urgent_first(@visits)
   claim rules.skips_just_the_code_that_is_there(@visits)
 
 // Works out the timing alone. It moves no bytes, and only looks at how many there are.
@@ -21,7 +22,6 @@ pub fn Schedule.new(machine: Machine, tasks: [Task], jobs: [Job]) -> Schedule fa
     rules.all_take_their_time(result.visits, machine, tasks, jobs)
   }
 
-  claim if succeeds { rules.loads_most_urgent_first(result.visits) }
   claim if succeeds {
     every job in 0..jobs.size { result.visit(job).job == job }
   }
