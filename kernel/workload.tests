@@ -36,4 +36,6 @@ test "a refusal says which job is at fault" {
     == "job 3 names task 7, which doesn't exist"
   expect "{Refusal.too_large(TooLarge { job: 1, needed: 9, half_size: 8 })}"
     == "job 1 needs 9 bytes, but a half holds 8"
+  expect "{Refusal.clock_overflow}"
+    == "the schedule would end after the last tick that an Int can count"
 }

@@ -1,0 +1,45 @@
+import overlap { Job, Machine, Refusal, Schedule, Task }
+import ./workloads { for_workloads }
+
+// A failure is fine here, but a panic isn't.
+test "any numbers at all get a schedule or a refusal" (
+  machine: Machine,
+  task: Task,
+  arrivals: List<(Int, overlap.Ticks)>,
+) {
+  jobs = arrivals.map(((priority, release)) => Job { task: 0, priority, release, input: "in" })
+  fits = task.code.size + 2 + task.output_size <= machine.half_size
+  schedule = Schedule.new(machine, [task], jobs) catch refusal {
+    expect if fits { refusal == Refusal.clock_overflow } else { refusal is :too_large(_) }
+    return
+  }
+
+  expect fits or jobs.is_empty()
+  for job in 0..jobs.size {
+    expect 0 <= schedule.blocking(job).total() < schedule.visit(job).response_ticks()
+  }
+}
+
+test "a workload runs the same far in the future, and with extreme priorities" (seed: u32) {
+  far = Int.max_value() - 1000
+  extremes = [Int.min_value(), -1, Int.max_value() - 1, Int.max_value()]
+  for_workloads(seed, work => {
+    moved = work.jobs.map(job => {
+      Job { ..job, release: job.release + far, priority: extremes[job.priority + 1] }
+    })
+
+    now = Schedule.new(work.machine, work.tasks, work.jobs)
+    later = Schedule.new(work.machine, work.tasks, moved)
+    for job in 0..moved.size {
+      expect later.visit(job).unload.end == now.visit(job).unload.end + far
+      expect later.blocking(job) == now.blocking(job)
+    }
+  })
+}
+
+test "the fastest bus moves anything in a tick" {
+  machine = Machine { half_size: 1 << 56, bytes_per_tick: Int.max_value() }
+  task = Task { code: [1, 2], output_size: (1 << 56) - 2, compute_ticks: 1 }
+  job = Job { task: 0, priority: 0, release: 0, input: "" }
+  expect Schedule.new(machine, [task], [job]).visit(0).response_ticks() == 3
+}
