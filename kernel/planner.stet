@@ -43,6 +43,7 @@ pub fn plan(machine: Machine, tasks: [Task], jobs: [Job]) -> List<Visit> fails R
   var planner = Planner {}, queue = ReadyQueue.new(jobs)
   planner.visits.reserve(jobs.size)
   while queue.offer(planner.engine_free) is some(first_offer) {
+    // The rules hold for the visits so far, and none has passed over a job that's still queued.
     invariant planner.is_valid() and identical(queue.jobs, jobs)
     invariant queue.accepted == planner.visits.map(visit => visit.job)
     invariant rules.are_of(planner.visits, jobs) and rules.loads_most_urgent_first(planner.visits)
