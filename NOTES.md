@@ -23,13 +23,11 @@
 ## Other rules
 - Among released jobs of equal priority, the earlier release loads first, and then the earlier place
   in the list.
-- No phase is ever interrupted, and a loaded job is never thrown out for a more urgent one.
 - The copy engine is never idle while it has something that it could do. If a load and an unload
   could both start, the more urgent job's goes first, and a tie goes to the load.
 - A job that's released on a tick can be chosen on that tick.
-- Even a copy of no bytes takes a tick.
-- If both halves are free, a job gets the one that has its code. If both or neither have it, it gets
-  the one used last or the other one, respectively. It never waits for a busy half to save a load.
+- A job follows the last one into its half if that half is free and has its code. Otherwise it gets
+  the other half, so it never waits for a busy half to save a load.
 - "The right code" means the same task's. Two tasks with equal bytes don't share them.
 - A job that waits to compute is waiting for the job on the processor. One that waits for a load or
   an unload is waiting for the job being copied or, if there's none, for the one on the processor.
