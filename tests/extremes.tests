@@ -37,6 +37,19 @@ test "a workload runs the same far in the future, and with extreme priorities" (
   })
 }
 
+test "any workload may end on the last tick that an Int can count, but not after it" (seed: u32) {
+  for_workloads(seed, work => {
+    last = Schedule.new(work.machine, work.tasks, work.jobs).visits.last() else return
+    spare = Int.max_value() - last.unload.end
+    in_time = work.jobs.map(job => Job { ..job, release: job.release + spare })
+    expect Schedule.new(work.machine, work.tasks, in_time).visit(last.job).unload.end
+      == Int.max_value()
+
+    too_late = in_time.map(job => Job { ..job, release: job.release + 1 })
+    expect Schedule.new(work.machine, work.tasks, too_late) fails :clock_overflow
+  })
+}
+
 test "the fastest bus moves anything in a tick" {
   machine = Machine { half_size: 1 << 56, bytes_per_tick: Int.max_value() }
   task = Task { code: [1, 2], output_size: (1 << 56) - 2, compute_ticks: 1 }

@@ -1,5 +1,6 @@
-import overlap { Job, Machine, Task, Work }
-import ./workloads { for_workloads }
+import overlap { Job, Machine, Schedule, Task, Work }
+import random
+import ./workloads { Workload, for_workloads, with_large_jobs }
 
 // Makes each byte of the output depend on the job, and on every byte of its code and input.
 fn digest(work: Work, edit output: [u8]) {
@@ -12,28 +13,49 @@ fn digest(work: Work, edit output: [u8]) {
   }
 }
 
+// Each job sees its own bytes once, and its results are what it would compute alone.
+fn check_bytes(load: Workload) {
+  var ran = List<Size>()
+  report = overlap.run(load.machine, load.tasks, load.jobs, (work, edit output) => {
+    job = load.jobs[work.job]
+    expect work.task == job.task
+    expect work.code == load.tasks[job.task].code and work.input == job.input
+    expect output.all(byte => byte == 0)
+    ran.push(work.job)
+    digest(work, edit output)
+  })
+
+  expect ran == report.schedule.processor_timeline().map(run => run.job)
+  for number, job in load.jobs {
+    task = load.tasks[job.task]
+    var alone = List.filled(task.output_size, u8(0))
+    digest(Work { job: number, task: job.task, code: task.code, input: job.input }, edit alone)
+    expect report.result(number) == alone
+  }
+}
+
 test "each job sees its own bytes once, and its results are what it would compute alone" (
   seed: u32,
 ) {
-  for_workloads(seed, load => {
-    var ran = List<Size>()
-    report = overlap.run(load.machine, load.tasks, load.jobs, (work, edit output) => {
-      job = load.jobs[work.job]
-      expect work.task == job.task
-      expect work.code == load.tasks[job.task].code and work.input == job.input
-      expect output.all(byte => byte == 0)
-      ran.push(work.job)
-      digest(work, edit output)
-    })
+  for_workloads(seed, check_bytes)
+}
 
-    expect ran == report.schedule.processor_timeline().map(run => run.job)
-    for number, job in load.jobs {
-      task = load.tasks[job.task]
-      var alone = List.filled(task.output_size, u8(0))
-      digest(Work { job: number, task: job.task, code: task.code, input: job.input }, edit alone)
-      expect report.result(number) == alone
-    }
-  })
+test "the same holds for jobs of thousands of bytes" (seed: u32) {
+  with_large_jobs(seed, 12, check_bytes)
+}
+
+test "code that's skipped is whole, after jobs that filled the rest of its half" {
+  size = each(255, 256, 257, 65_535, 65_536, 65_537)
+  var rng = random.new(1)
+  noise = List.filled_by(3 * size, _ => u8(rng.below(256)))
+  large = [Task { code: noise[..size], output_size: size, compute_ticks: 1 }]
+  inputs = [noise[size..], noise[1..2], noise[..0], noise[..2 * size]]
+  jobs = inputs.map(input => Job { task: 0, priority: 0, release: 0, input })
+  roomy = Machine { half_size: 4 * size, bytes_per_tick: 64 }
+  expect Schedule.new(roomy, large, jobs).visits.map(visit => visit.skipped_code)
+    == [false, false, true, true]
+
+  check_bytes(Workload { machine: roomy, tasks: large, jobs })
 }
 
 const machine = Machine { half_size: 8, bytes_per_tick: 1 }

@@ -1,4 +1,4 @@
-// Workloads for generated tests. Their numbers are small, so that ties are common and the model can
+// Workloads for generated tests. Their times are small, so that ties are common and the model can
 // step through every tick.
 
 import overlap { Job, Machine, Task }
@@ -43,4 +43,34 @@ pub fn random_workload(edit rng: random.Rng) -> Workload {
 pub fn for_workloads<E>(seed: u32, check: fn(Workload) fails E) fails E {
   var rng = random.new(seed)
   for _ in 0..20 { check(random_workload(edit rng)) }
+}
+
+// A size at or beside a power of two, which is where a copy in words or blocks would slip.
+fn awkward_size(edit rng: random.Rng, max_bits: Int) -> Size {
+  (1 << rng.below(max_bits + 1)) + rng.below(3) - 1
+}
+
+// Gives `check` a workload whose code, inputs and outputs each have up to about 2^max_bits bytes.
+pub fn with_large_jobs<E>(seed: u32, max_bits: Int, check: fn(Workload) fails E) fails E {
+  var rng = random.new(seed)
+  small = random_workload(edit rng)
+  noise = List.filled_by((2 << max_bits) + 2, _ => u8(rng.below(256)))
+  tasks = small.tasks.map(task => {
+    code = noise[rng.below(1 << max_bits)..][..awkward_size(edit rng, max_bits)]
+    Task { ..task, code, output_size: awkward_size(edit rng, max_bits) }
+  })
+
+  var jobs = List<Job>()
+  for job in small.jobs {
+    input = noise[rng.below(1 << max_bits)..][..awkward_size(edit rng, max_bits)]
+    jobs.push(Job { ..job, input })
+  }
+
+  machine = Machine {
+    ..small.machine,
+    half_size: 3 * (1 << max_bits) + 3,
+    bytes_per_tick: 1 + (1 << max_bits) / (1 + rng.below(8)),
+  }
+
+  check(Workload { machine, tasks, jobs })
 }
