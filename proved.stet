@@ -4,6 +4,7 @@ import ./kernel/rules { are_apart }
 import ./kernel/schedule { Schedule }
 import ./kernel/timeline { Activity, Phase }
 import ./kernel/visit { Span, Visit }
+import ./kernel/workload { Job, Machine, Task }
 
 pub proof fn the_copy_engine_never_touches_the_half_in_use(schedule: Schedule) {
   claim every transfer in schedule.copy_timeline() {
@@ -55,4 +56,10 @@ pub proof fn at_most_two_less_urgent_jobs_go_first(schedule: Schedule, i: Size, 
   claim if is_in_the_way(visits[i], visits[k]) and is_in_the_way(visits[j], visits[k]) {
     j == i + 1
   }
+}
+
+pub proof fn a_good_workload_is_never_refused(machine: Machine, tasks: [Task], jobs: [Job]) {
+  require rules.all_fit(machine, tasks, jobs) and rules.has_time_for(machine, tasks, jobs)
+
+  claim Schedule.new(machine, tasks, jobs) succeeds
 }

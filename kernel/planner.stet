@@ -4,6 +4,7 @@
 // loop. It places one whole job at a time, with its unload as early as possible. The only thing
 // that a later job can change is to push that unload back, by getting to the copy engine first.
 
+import ./horizon
 import ./ready_queue { Offer, ReadyQueue }
 import ./rules
 import ./visit { Half, Span, Visit }
@@ -24,11 +25,21 @@ spec fn Planner.is_valid(self) -> Bool {
       }
     })
     and (every i in 0..@visits.size - 1 { @visits[i].unload.end <= @engine_free })
-    and if @visits.last() is some(last) { last.load.end <= @engine_free <= last.unload.start }
+    and if @visits.last() is some(last) {
+      last.load.end <= @engine_free <= last.unload.start
+    } else {
+      @engine_free == 0
+    }
 }
+
+spec fn Planner.end(self) -> Int { @visits.last()?.unload.end else 0 }
 
 // Returns a visit for each job, in the order that they run.
 pub fn plan(machine: Machine, tasks: [Task], jobs: [Job]) -> List<Visit> fails Refusal {
+  claim never panics
+  claim terminates
+  claim if succeeds { rules.all_fit(machine, tasks, jobs) }
+  claim if fails refusal { rules.justifies(refusal, machine, tasks, jobs) }
   claim if succeeds {
     rules.is_safe(result) and rules.skips_just_the_code_that_is_there(result)
   }
@@ -53,14 +64,26 @@ pub fn plan(machine: Machine, tasks: [Task], jobs: [Job]) -> List<Visit> fails R
         or every visit in planner.visits { rules.may_pass(visit, job.priority, job.release) }
     }
 
+    invariant queue.now <= planner.engine_free
+    invariant planner.end() <= horizon.of(queue.accepted, machine, tasks, jobs)
+
+    spec left = jobs.size - queue.accepted.size
+
+    decreases left
+
     var offer = first_offer
     if planner.visits.last() is some(last) and unloads_first(last, jobs[offer.job], offer.at) {
       // A more urgent job may be released during the unload, so the choice is made again.
       offer = queue.offer(last.unload.end) else panic("an offer stands until it's accepted")
     }
 
+    prove offer.at <= horizon.of(queue.accepted, machine, tasks, jobs)
+    proof horizon.one_more(queue.accepted, offer.job, machine, tasks, jobs)
     queue.accept()
     job = jobs[offer.job]
+    spec limit = horizon.of(queue.accepted, machine, tasks, jobs)
+    prove max(planner.end(), offer.at) + rules.ticks_of(machine, tasks[job.task], job) <= limit
+    prove if rules.has_time_for(machine, tasks, jobs) { limit <= Int.max_value() }
     planner.place(machine, tasks[job.task], job, offer)
   }
 
@@ -77,6 +100,15 @@ fn unloads_first(last: Visit, next: Job, at: Ticks) -> Bool {
 // Starts a job's load at the time of its offer.
 fn Planner.place(edit self, machine: Machine, task: Task, job: Job, offer: Offer) fails Refusal {
   proved require @is_valid() and offer.at >= @engine_free and offer.at >= job.release
+  proved require rules.bytes_of(task, job) <= machine.half_size
+  proved require if @visits.last() is some(last) {
+    not last.unload.start < offer.at < last.unload.end
+  }
+
+  spec deadline = max(old @end(), offer.at) + rules.ticks_of(machine, task, job)
+
+  claim if succeeds { @end() <= deadline and offer.at <= @engine_free }
+  claim if fails refusal { refusal is :clock_overflow and deadline > Int.max_value() }
   claim if succeeds { @is_valid() and @visits.size == old @visits.size + 1 }
   claim if succeeds {
     every i, before in old @visits {

@@ -16,7 +16,7 @@ pub type ReadyQueue {
   arrivals: List<Arrival>,  // In order of release.
   released: Size = 0,       // How many of those have been released by `now`.
   waiting: Heap<Waiting> = Heap(),
-  now: Ticks = 0,
+  pub readonly now: Ticks = 0,
   pub readonly accepted: ProofOnly<List<Size>> = proof_only([]),
 }
   // Each job arrives once, in order of release.
@@ -34,6 +34,7 @@ pub type ReadyQueue {
   claim every i in 0..@released { @jobs[@arrivals[i].job].release <= @now }
 
   // The heap has exactly the jobs that have been released and not accepted.
+  claim @waiting.size + @accepted.size == @released
   claim is_heap(@waiting.items(), goes_before)
   claim @waiting.items().all_distinct(entry => entry.arrival)
   claim every entry in @waiting.items() {
@@ -47,7 +48,7 @@ pub type ReadyQueue {
   claim every i in @released..@arrivals.size { not @accepted.has(@arrivals[i].job) }
 
 pub fn ReadyQueue.new(jobs: [Job]) -> ReadyQueue {
-  claim result.accepted.is_empty() and identical(result.jobs, jobs)
+  claim result.accepted.is_empty() and identical(result.jobs, jobs) and result.now == 0
 
   var arrivals = List.filled_by(jobs.size, job => Arrival { job })
   if not jobs.is_sorted_by(job => job.release) {
@@ -64,6 +65,7 @@ pub fn ReadyQueue.offer(edit self, earliest: Ticks) -> Offer? {
   claim if result is some(offer) {
     offer.job < @jobs.size
       and not @accepted.has(offer.job)
+      and @has_offer()
       and @offered() == offer.job
       and offer.at >= earliest
       and offer.at >= @jobs[offer.job].release
@@ -72,6 +74,13 @@ pub fn ReadyQueue.offer(edit self, earliest: Ticks) -> Offer? {
       }
   } else {
     every number in 0..@jobs.size { @accepted.has(number) }
+  }
+
+  // Time moves no further than it has to.
+  claim if result is some(offer) {
+    @now == offer.at and every number, job in @jobs {
+      @accepted.has(number) or offer.at <= max(max(old @now, earliest), job.release)
+    }
   }
 
   @now = max(@now, earliest)
@@ -94,11 +103,17 @@ pub fn ReadyQueue.offer(edit self, earliest: Ticks) -> Offer? {
 // Removes the job that was last offered.
 pub fn ReadyQueue.accept(edit self) {
   require @waiting.size > 0
-  claim identical(@jobs, old @jobs)
+  claim identical(@jobs, old @jobs) and @now == old @now
   claim @accepted == old @accepted + [(old self).offered()]
 
   @accepted = proof_only(@accepted + [@offered()])
   @waiting.pop(goes_before)
+}
+
+pub spec fn ReadyQueue.has_offer(self) -> Bool {
+  claim if result { @accepted.size < @jobs.size }
+
+  @waiting.size > 0
 }
 
 pub spec fn ReadyQueue.offered(self) -> Size {

@@ -1,7 +1,9 @@
 // The rules that a schedule is proved to keep. Nothing here is compiled.
 
+part rules/refusals
+
 import ./visit { Span, Visit }
-import ./workload { Job, Machine, Task }
+import ./workload { Job, Machine, Refusal, Task }
 
 pub spec fn are_apart(a: Span, b: Span) -> Bool { a.end <= b.start or b.end <= a.start }
 

@@ -17,6 +17,10 @@ pub type Schedule {
 
 // Works out the timing alone. It moves no bytes, and only looks at how many there are.
 pub fn Schedule.new(machine: Machine, tasks: [Task], jobs: [Job]) -> Schedule fails Refusal {
+  claim never panics
+  claim terminates
+  claim if succeeds { rules.all_fit(machine, tasks, jobs) }
+  claim if fails refusal { rules.justifies(refusal, machine, tasks, jobs) }
   claim if succeeds { rules.runs_each_once(result.visits, jobs) }
   claim if succeeds {
     rules.all_take_their_time(result.visits, machine, tasks, jobs)

@@ -1,5 +1,7 @@
 // Describes a machine and the work that it's given, and says what that work costs.
 
+import ./rules
+
 // A moment, counted from 0, or a length of time. The caller decides how long a tick is.
 pub type Ticks = Int where it >= 0
 pub type Positive = Int where it >= 1
@@ -41,6 +43,9 @@ pub fn footprint(task: Task, job: Job) -> Int { task.code.size + job.input.size 
 
 // Refuses the first job that could never run on this machine.
 pub fn check_jobs(machine: Machine, tasks: [Task], jobs: [Job]) fails Refusal {
+  claim succeeds == rules.all_fit(machine, tasks, jobs)
+  claim if fails refusal { rules.justifies(refusal, machine, tasks, jobs) }
+
   for number, job in jobs {
     task = tasks.get(job.task) else fail :unknown_task(UnknownTask { job: number, task: job.task })
     needed = footprint(task, job)

@@ -1,0 +1,51 @@
+// When a workload may be refused.
+
+part of rules
+
+pub spec fn bytes_of(task: Task, job: Job) -> Int {
+  task.code.size + job.input.size + task.output_size
+}
+
+pub spec fn all_fit(machine: Machine, tasks: [Task], jobs: [Job]) -> Bool {
+  every job in jobs {
+    tasks.get(job.task) is some(task) and bytes_of(task, job) <= machine.half_size
+  }
+}
+
+// The ticks that a job would take if it ran alone, and had to load its code.
+pub spec fn ticks_alone(machine: Machine, tasks: [Task], job: Job) -> Int {
+  claim result >= 0
+
+  task = tasks.get(job.task) else return 0
+  ticks_of(machine, task, job)
+}
+
+pub spec fn ticks_of(machine: Machine, task: Task, job: Job) -> Int {
+  ticks_to_copy(machine, task.code.size + job.input.size)
+    + task.compute_ticks
+    + ticks_to_copy(machine, task.output_size)
+}
+
+spec fn ticks_to_copy(machine: Machine, bytes: Int) -> Int {
+  max(1, machine.setup_ticks + bytes.ceil_div(machine.bytes_per_tick))
+}
+
+// Whether an Int could count to the end even if the jobs ran one at a time, after the last release.
+pub spec fn has_time_for(machine: Machine, tasks: [Task], jobs: [Job]) -> Bool {
+  work = jobs.sum(job => ticks_alone(machine, tasks, job))
+  every job in jobs { job.release + work <= Int.max_value() }
+}
+
+// Whether a refusal tells the truth about a workload. One that names a job names the first bad one.
+pub spec fn justifies(refusal: Refusal, machine: Machine, tasks: [Task], jobs: [Job]) -> Bool {
+  match refusal {
+    :unknown_task(e) => jobs.get(e.job) is some(job)
+      and all_fit(machine, tasks, jobs[..e.job])
+      and e.task == job.task >= tasks.size
+    :too_large(e) => jobs.get(e.job) is some(job)
+      and all_fit(machine, tasks, jobs[..e.job])
+      and tasks.get(job.task) is some(task)
+      and e.needed == bytes_of(task, job) > machine.half_size == e.half_size
+    :clock_overflow => all_fit(machine, tasks, jobs) and not has_time_for(machine, tasks, jobs)
+  }
+}
