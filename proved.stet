@@ -1,6 +1,6 @@
 // Laws about what a caller gets back. This file is only here for its proofs.
 
-import ./kernel/rules { are_apart }
+import ./kernel/rules { are_apart, covers }
 import ./kernel/schedule { Schedule }
 import ./kernel/timeline { Activity, Phase }
 import ./kernel/visit { Span, Visit }
@@ -62,4 +62,64 @@ pub proof fn a_good_workload_is_never_refused(machine: Machine, tasks: [Task], j
   require rules.all_fit(machine, tasks, jobs) and rules.has_time_for(machine, tasks, jobs)
 
   claim Schedule.new(machine, tasks, jobs) succeeds
+}
+
+pub proof fn the_processor_never_idles_while_a_job_is_loaded(
+  schedule: Schedule,
+  position: Size,
+  tick: Int,
+) {
+  spec visits = schedule.visits
+
+  require position < visits.size
+  require visits[position].load.end <= tick < visits[position].compute.start
+
+  claim any other in visits { covers(other.compute, tick) }
+
+  rules.why_a_compute_waits(visits, position, tick)
+}
+
+pub proof fn the_copy_engine_never_idles_while_results_wait(
+  schedule: Schedule,
+  position: Size,
+  tick: Int,
+) {
+  spec visits = schedule.visits
+
+  require position < visits.size
+  require visits[position].compute.end <= tick < visits[position].unload.start
+
+  claim rules.engine_is_busy(visits, tick)
+
+  rules.why_an_unload_waits(visits, position, tick)
+}
+
+pub proof fn a_released_job_only_waits_for_a_copy_or_a_half(
+  schedule: Schedule,
+  position: Size,
+  tick: Int,
+) {
+  spec visits = schedule.visits
+
+  require position < visits.size
+  require visits[position].release <= tick < visits[position].load.start
+
+  claim rules.engine_is_busy(visits, tick) or rules.both_halves_are_full(visits, tick)
+
+  rules.why_a_load_waits(visits, position, position, tick)
+}
+
+// The next load doesn't wait for a job to finish computing. It starts as soon as that job is
+// loaded, the other half is free, and any job has been released.
+pub proof fn one_loads_while_another_runs(schedule: Schedule, running: Size, waiting: Size) {
+  spec visits = schedule.visits
+
+  require running < waiting < visits.size
+
+  spec other_half_free = if running == 0 { 0 } else { visits[running - 1].unload.end }
+  spec earliest = max(max(visits[running].load.end, other_half_free), visits[waiting].release)
+
+  claim if earliest < visits[running].compute.end { visits[running + 1].load.start <= earliest }
+
+  prove rules.loads_promptly(visits, running + 1, visits[waiting].release)
 }

@@ -16,21 +16,26 @@ type Planner {
   code_in: [Size?; 2] = [none, none],  // The task whose code each half holds.
 }
 
-spec fn Planner.is_valid(self) -> Bool {
+spec fn Planner.is_safe(self) -> Bool {
   rules.is_safe(@visits)
-    and rules.skips_just_the_code_that_is_there(@visits)
-    and (every half in 0..2 {
-      every task: Size {
-        (@code_in[half] == task) == rules.left_code(@visits, half, task)
-      }
-    })
     and (every i in 0..@visits.size - 1 { @visits[i].unload.end <= @engine_free })
-    and if @visits.last() is some(last) {
-      last.load.end <= @engine_free <= last.unload.start
-    } else {
-      @engine_free == 0
-    }
+    and if @visits.last() is some(last) { last.load.end <= @engine_free <= last.unload.start }
 }
+
+spec fn Planner.tracks_its_code(self) -> Bool {
+  rules.skips_just_the_code_that_is_there(@visits) and every half in 0..2 {
+    every task: Size {
+      (@code_in[half] == task) == rules.left_code(@visits, half, task)
+    }
+  }
+}
+
+spec fn Planner.is_prompt(self) -> Bool {
+  rules.all_compute_and_unload_promptly(@visits)
+    and @engine_free == rules.room_at(@visits, @visits.size)
+}
+
+spec fn Planner.is_valid(self) -> Bool { @is_safe() and @tracks_its_code() and @is_prompt() }
 
 spec fn Planner.end(self) -> Int { @visits.last()?.unload.end else 0 }
 
@@ -49,6 +54,8 @@ pub fn plan(machine: Machine, tasks: [Task], jobs: [Job]) -> List<Visit> fails R
     rules.runs_each_once(result, jobs) and rules.loads_most_urgent_first(result)
   }
 
+  claim if succeeds { rules.is_prompt(result) }
+
   workload.check_jobs(machine, tasks, jobs)
 
   var planner = Planner {}, queue = ReadyQueue.new(jobs)
@@ -62,6 +69,13 @@ pub fn plan(machine: Machine, tasks: [Task], jobs: [Job]) -> List<Visit> fails R
     invariant every number, job in jobs {
       queue.accepted.has(number)
         or every visit in planner.visits { rules.may_pass(visit, job.priority, job.release) }
+    }
+
+    invariant rules.all_load_promptly(planner.visits)
+    invariant every number, job in jobs {
+      queue.accepted.has(number) or every i in 0..planner.visits.size {
+        rules.loads_promptly(planner.visits, i, job.release)
+      }
     }
 
     invariant queue.now <= planner.engine_free
@@ -109,12 +123,23 @@ fn Planner.place(edit self, machine: Machine, task: Task, job: Job, offer: Offer
 
   claim if succeeds { @end() <= deadline and offer.at <= @engine_free }
   claim if fails refusal { refusal is :clock_overflow and deadline > Int.max_value() }
-  claim if succeeds { @is_valid() and @visits.size == old @visits.size + 1 }
+  claim if succeeds { @is_safe() and @visits.size == old @visits.size + 1 }
+  claim if succeeds { @tracks_its_code() }
+  claim if succeeds { @is_prompt() }
   claim if succeeds {
     every i, before in old @visits {
       @visits[i] == Visit { ..before, unload: @visits[i].unload }
         and @visits[i].unload.ticks() == before.unload.ticks()
     }
+  }
+
+  claim if succeeds {
+    every i in 0..old @visits.size - 1 { @visits[i] == (old @visits)[i] }
+  }
+
+  claim if succeeds and (old @visits).last() is some(before) {
+    unload = @visits[old @visits.size - 1].unload
+    if offer.at < before.unload.end { offer.at < unload.start } else { unload == before.unload }
   }
 
   claim if succeeds and @visits.last() is some(added) {

@@ -14,6 +14,7 @@ pub type Schedule {
   claim rules.is_safe(@visits)
   claim rules.loads_most_urgent_first(@visits)
   claim rules.skips_just_the_code_that_is_there(@visits)
+  claim rules.is_prompt(@visits)
 
 // Works out the timing alone. It moves no bytes, and only looks at how many there are.
 pub fn Schedule.new(machine: Machine, tasks: [Task], jobs: [Job]) -> Schedule fails Refusal {
