@@ -54,7 +54,9 @@ pub fn plan(machine: Machine, tasks: [Task], jobs: [Job]) -> List<Visit> fails R
     rules.runs_each_once(result, jobs) and rules.loads_most_urgent_first(result)
   }
 
-  claim if succeeds { rules.is_prompt(result) }
+  claim if succeeds {
+    rules.is_prompt(result) and rules.counts_loads_before_release(result)
+  }
 
   workload.check_jobs(machine, tasks, jobs)
 
@@ -78,6 +80,8 @@ pub fn plan(machine: Machine, tasks: [Task], jobs: [Job]) -> List<Visit> fails R
       }
     }
 
+    invariant queue.accepted_at == planner.visits.map(visit => visit.load.start)
+    invariant rules.counts_loads_before_release(planner.visits)
     invariant queue.now <= planner.engine_free
     invariant planner.end() <= horizon.of(queue.accepted, machine, tasks, jobs)
 
@@ -145,6 +149,7 @@ fn Planner.place(edit self, machine: Machine, task: Task, job: Job, offer: Offer
   claim if succeeds and @visits.last() is some(added) {
     (added.job, added.load.start) == (offer.job, offer.at)
       and (added.task, added.priority, added.release) == (job.task, job.priority, job.release)
+      and added.loads_before_release == offer.loads_before_release
       and rules.takes_its_time(added, machine, task, job)
   }
 

@@ -18,6 +18,7 @@ pub type ReadyQueue {
   waiting: Heap<Waiting> = Heap(),
   pub readonly now: Ticks = 0,
   pub readonly accepted: ProofOnly<List<Size>> = proof_only([]),
+  pub readonly accepted_at: ProofOnly<List<Ticks>> = proof_only([]),
 }
   // Each job arrives once, in order of release.
   claim @released <= @arrivals.size == @jobs.size
@@ -47,6 +48,18 @@ pub type ReadyQueue {
   }
   claim every i in @released..@arrivals.size { not @accepted.has(@arrivals[i].job) }
 
+  // No job is accepted between another's release and its joining the heap, so each count is right.
+  claim @accepted_at.size == @accepted.size and every moment in @accepted_at { moment <= @now }
+  claim @released == 0
+    or every i in @released..@arrivals.size { @jobs[@arrivals[i].job].release > @now }
+  claim every i in 0..@released {
+    is_count_before(
+      @arrivals[i].loads_before_release,
+      @accepted_at,
+      @jobs[@arrivals[i].job].release,
+    )
+  }
+
 pub fn ReadyQueue.new(jobs: [Job]) -> ReadyQueue {
   claim result.accepted.is_empty() and identical(result.jobs, jobs) and result.now == 0
 
@@ -62,6 +75,7 @@ pub fn ReadyQueue.new(jobs: [Job]) -> ReadyQueue {
 // urgent released job without removing it. Returns none once every job has been removed.
 pub fn ReadyQueue.offer(edit self, earliest: Ticks) -> Offer? {
   claim identical(@jobs, old @jobs) and identical(@accepted, old @accepted)
+  claim identical(@accepted_at, old @accepted_at)
   claim if result is some(offer) {
     offer.job < @jobs.size
       and not @accepted.has(offer.job)
@@ -74,6 +88,10 @@ pub fn ReadyQueue.offer(edit self, earliest: Ticks) -> Offer? {
       }
   } else {
     every number in 0..@jobs.size { @accepted.has(number) }
+  }
+
+  claim if result is some(offer) {
+    is_count_before(offer.loads_before_release, @accepted_at, @jobs[offer.job].release)
   }
 
   // Time moves no further than it has to.
@@ -105,9 +123,16 @@ pub fn ReadyQueue.accept(edit self) {
   require @waiting.size > 0
   claim identical(@jobs, old @jobs) and @now == old @now
   claim @accepted == old @accepted + [(old self).offered()]
+  claim @accepted_at == old @accepted_at + [@now]
 
   @accepted = proof_only(@accepted + [@offered()])
+  @accepted_at = proof_only(@accepted_at + [@now])
   @waiting.pop(goes_before)
+}
+
+// Whether `count` is how many of these moments are before `release`. Those are the first ones.
+pub spec fn is_count_before(count: Int, moments: [Ticks], release: Int) -> Bool {
+  count <= moments.size and every i, moment in moments { (i < count) == (moment < release) }
 }
 
 pub spec fn ReadyQueue.has_offer(self) -> Bool {

@@ -58,6 +58,15 @@ pub spec fn loads_most_urgent_first(visits: [Visit]) -> Bool {
   }
 }
 
+// Each visit says how many loads started before its release. Those are the first ones.
+pub spec fn counts_loads_before_release(visits: [Visit]) -> Bool {
+  every visit in visits {
+    visit.loads_before_release <= visits.size and every i, other in visits {
+      (i < visit.loads_before_release) == (other.load.start < visit.release)
+    }
+  }
+}
+
 // Whether the last of these visits to use a half left this task's code there.
 pub spec fn left_code(visits: [Visit], half: Int, task: Int) -> Bool {
   any i in 0..visits.size {

@@ -15,6 +15,7 @@ pub type Schedule {
   claim rules.loads_most_urgent_first(@visits)
   claim rules.skips_just_the_code_that_is_there(@visits)
   claim rules.is_prompt(@visits)
+  claim rules.counts_loads_before_release(@visits)
 
 // Works out the timing alone. It moves no bytes, and only looks at how many there are.
 pub fn Schedule.new(machine: Machine, tasks: [Task], jobs: [Job]) -> Schedule fails Refusal {
