@@ -4,6 +4,9 @@
 // an unload is waiting for the job that's being copied. If the copy engine is idle, both halves are
 // full, and so it's waiting for the job on the processor to finish with one.
 
+part proofs/blocking
+
+import ./rules
 import ./visit { Span, Visit }
 
 // The ticks for which a job waited on less urgent ones, before each of its phases.
@@ -14,6 +17,20 @@ pub fn Blocking.total(self) -> Int { @before_load + @before_compute + @before_un
 // `visits` are in the order that they ran.
 pub fn suffered_by(visits: [Visit], position: Size) -> Blocking {
   require position < visits.size
+  proved require is_planned(visits)
+
+  spec own = visits[position]
+
+  claim result.before_load == rules.copy_blocking(visits, own.priority, own.release, own.load.start)
+  claim result.before_compute
+      == rules.compute_blocking(visits, own.priority, own.load.end, own.compute.start) by {
+    count_before_compute(visits, position, own.compute.start)
+  }
+
+  claim result.before_unload
+      == rules.copy_blocking(visits, own.priority, own.compute.end, own.unload.start) by {
+    count_before_unload(visits, position, own.unload.start)
+  }
 
   visit = visits[position]
   var blocking = Blocking {
@@ -39,10 +56,24 @@ pub fn suffered_by(visits: [Visit], position: Size) -> Blocking {
 // No less urgent job starts to load while this one waits. So only the last two that started before
 // its release can block it, however long it waits.
 fn before_load(visits: [Visit], position: Size) -> Int {
+  proved require position < visits.size and is_planned(visits)
+
+  spec own = visits[position]
+
+  claim result == rules.copy_blocking(visits, own.priority, own.release, own.load.start) by {
+    count_before_load(visits, position, own.load.start)
+  }
+
   visit = visits[position]
   wait = Span { start: visit.release, end: visit.load.start }
   var ticks = 0
   for resident in max(visit.loads_before_release - 2, 0)..visit.loads_before_release {
+    spec first = visit.loads_before_release - 2
+
+    invariant ticks
+      == (if first < resident { ticks_held(visits, first, position, wait.end) } else { 0 })
+        + (if first + 1 < resident { ticks_held(visits, first + 1, position, wait.end) } else { 0 })
+
     holder = visits[resident]
     if holder.priority <= visit.priority { continue }
     both_halves_full = Span { start: visits[resident + 1].load.end, end: holder.compute.end }

@@ -87,7 +87,7 @@ pub fn ReadyQueue.offer(edit self, earliest: Ticks) -> Offer? {
         @accepted.has(number) or job.release > offer.at or job.priority >= @jobs[offer.job].priority
       }
   } else {
-    every number in 0..@jobs.size { @accepted.has(number) }
+    @accepted.size == @jobs.size and every number in 0..@jobs.size { @accepted.has(number) }
   }
 
   claim if result is some(offer) {

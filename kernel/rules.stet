@@ -1,6 +1,6 @@
 // The rules that a schedule is proved to keep. Nothing here is compiled.
 
-part rules/promptness, rules/refusals, rules/waiting
+part rules/blocked, rules/promptness, rules/refusals, rules/waiting
 
 import ./visit { Span, Visit }
 import ./workload { Job, Machine, Refusal, Task }
@@ -42,7 +42,7 @@ pub spec fn are_of(visits: [Visit], jobs: [Job]) -> Bool {
 }
 
 pub spec fn runs_each_once(visits: [Visit], jobs: [Job]) -> Bool {
-  are_of(visits, jobs) and every job in 0..jobs.size {
+  visits.size == jobs.size and are_of(visits, jobs) and every job in 0..jobs.size {
     any visit in visits { visit.job == job }
   }
 }

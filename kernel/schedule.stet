@@ -16,6 +16,8 @@ pub type Schedule {
   claim rules.skips_just_the_code_that_is_there(@visits)
   claim rules.is_prompt(@visits)
   claim rules.counts_loads_before_release(@visits)
+  claim @positions.size == @visits.size
+    and every job, position in @positions { @visits.get(position)?.job == job }
 
 // Works out the timing alone. It moves no bytes, and only looks at how many there are.
 pub fn Schedule.new(machine: Machine, tasks: [Task], jobs: [Job]) -> Schedule fails Refusal {
@@ -47,6 +49,7 @@ pub fn Schedule.new(machine: Machine, tasks: [Task], jobs: [Job]) -> Schedule fa
 // What happened to the job at this position in the list of jobs.
 pub fn Schedule.visit(self, job: Size) -> Visit {
   require job < @positions.size
+  claim result.job == job and @visits.has(result)
 
   @visits[@positions[job]]
 }
@@ -54,6 +57,16 @@ pub fn Schedule.visit(self, job: Size) -> Visit {
 // How long less urgent jobs kept the job at this position in the list of jobs waiting.
 pub fn Schedule.blocking(self, job: Size) -> Blocking {
   require job < @positions.size
+
+  spec own = @visit(job)
+
+  claim never panics
+  claim result.before_load
+    == rules.copy_blocking(@visits, own.priority, own.release, own.load.start)
+  claim result.before_compute
+    == rules.compute_blocking(@visits, own.priority, own.load.end, own.compute.start)
+  claim result.before_unload
+    == rules.copy_blocking(@visits, own.priority, own.compute.end, own.unload.start)
 
   blocking.suffered_by(@visits, @positions[job])
 }

@@ -1,0 +1,195 @@
+// Why looking at a few neighbors gives the same figures as counting every tick against every job.
+// For each of a job's three waits, one lemma says who can block it on a tick, and one adds those
+// up.
+
+part of blocking
+
+spec fn is_planned(visits: [Visit]) -> Bool {
+  rules.is_safe(visits)
+    and rules.is_prompt(visits)
+    and rules.loads_most_urgent_first(visits)
+    and rules.counts_loads_before_release(visits)
+}
+
+// Whether there's a visit at `other`, and it's less urgent than the one at `position`.
+spec fn is_less_urgent(visits: [Visit], other: Int, position: Int) -> Bool {
+  0 <= other < visits.size
+    and 0 <= position < visits.size
+    and visits[other].priority > visits[position].priority
+}
+
+spec fn ticks_within(from: Int, until: Int, start: Int, end: Int) -> Int {
+  max(min(until, end) - max(from, start), 0)
+}
+
+proof fn one_more_tick(visits: [Visit], priority: Int, from: Int, tick: Int) {
+  require from <= tick
+
+  claim rules.copy_blocking(visits, priority, from, tick + 1)
+    == rules.copy_blocking(visits, priority, from, tick)
+      + Int(rules.copy_is_blocked(visits, priority, tick))
+  claim rules.compute_blocking(visits, priority, from, tick + 1)
+    == rules.compute_blocking(visits, priority, from, tick)
+      + Int(rules.compute_is_blocked(visits, priority, tick))
+}
+
+// Whether the job at `resident` is what a load would be waiting for on this tick.
+spec fn holds_up_loads(visits: [Visit], resident: Int, tick: Int) -> Bool {
+  0 <= resident < visits.size - 1
+    and (rules.is_copied(visits[resident], tick)
+      or visits[resident + 1].load.end <= tick < visits[resident].compute.end)
+}
+
+// For how many ticks before `until` the job at `resident` blocked the load at `position`.
+spec fn ticks_held(visits: [Visit], resident: Int, position: Int, until: Int) -> Int {
+  if not is_less_urgent(visits, resident, position) or resident + 1 == visits.size { return 0 }
+  holder = visits[resident]
+  from = visits[position].release
+  ticks_within(from, until, holder.load.start, holder.load.end)
+    + ticks_within(from, until, visits[resident + 1].load.end, holder.compute.end)
+    + ticks_within(from, until, holder.unload.start, holder.unload.end)
+}
+
+// A job that's holding up loads is the only one that a load can be waiting for.
+proof fn the_holder_decides(visits: [Visit], resident: Int, priority: Int, tick: Int) {
+  require is_planned(visits) and holds_up_loads(visits, resident, tick)
+
+  claim rules.copy_is_blocked(visits, priority, tick) == (visits[resident].priority > priority)
+  claim every other in 0..visits.size {
+    other == resident or not holds_up_loads(visits, other, tick)
+  }
+
+  prove rules.computes_promptly(visits, resident)
+
+  if rules.is_copied(visits[resident], tick) {
+    prove every i, other in visits { i == resident or not rules.is_copied(other, tick) }
+  } else {
+    prove rules.covers(visits[resident].compute, tick)
+    prove every other in visits { not rules.is_copied(other, tick) }
+    prove every i, other in visits { i == resident or not rules.covers(other.compute, tick) }
+  }
+}
+
+proof fn who_blocks_a_load(visits: [Visit], position: Int, tick: Int) {
+  require is_planned(visits) and 0 <= position < visits.size
+
+  spec own = visits[position]
+  spec first = own.loads_before_release - 2
+
+  require own.release <= tick < own.load.start
+
+  claim Int(rules.copy_is_blocked(visits, own.priority, tick))
+    == Int(is_less_urgent(visits, first, position) and holds_up_loads(visits, first, tick))
+      + Int(is_less_urgent(visits, first + 1, position) and holds_up_loads(visits, first + 1, tick))
+
+  rules.why_a_load_waits(visits, position, position, tick)
+  prove any i in 0..position { holds_up_loads(visits, i, tick) }
+  if range_list(0, position).first_where(i => holds_up_loads(visits, i, tick)) is some(holder) {
+    the_holder_decides(visits, holder, own.priority, tick)
+    prove holder >= first
+    prove holder <= first + 1 or visits[holder].priority <= own.priority
+  }
+}
+
+proof fn count_before_load(visits: [Visit], position: Int, until: Int) {
+  require is_planned(visits) and 0 <= position < visits.size
+
+  spec own = visits[position]
+  spec first = own.loads_before_release - 2
+
+  require own.release <= until <= own.load.start
+  decreases until
+
+  claim rules.copy_blocking(visits, own.priority, own.release, until)
+    == ticks_held(visits, first, position, until) + ticks_held(visits, first + 1, position, until)
+
+  if until > own.release {
+    count_before_load(visits, position, until - 1)
+    who_blocks_a_load(visits, position, until - 1)
+    one_more_tick(visits, own.priority, own.release, until - 1)
+    held_one_more_tick(visits, first, position, until - 1)
+    held_one_more_tick(visits, first + 1, position, until - 1)
+  }
+}
+
+proof fn held_one_more_tick(visits: [Visit], resident: Int, position: Int, tick: Int) {
+  require rules.is_safe(visits) and 0 <= position < visits.size and visits[position].release <= tick
+
+  claim ticks_held(visits, resident, position, tick + 1)
+    == ticks_held(visits, resident, position, tick)
+      + Int(is_less_urgent(visits, resident, position) and holds_up_loads(visits, resident, tick))
+}
+
+proof fn count_before_compute(visits: [Visit], position: Int, until: Int) {
+  require is_planned(visits) and 0 <= position < visits.size
+
+  spec own = visits[position]
+
+  require own.load.end <= until <= own.compute.start
+  decreases until
+
+  claim rules.compute_blocking(visits, own.priority, own.load.end, until)
+    == if is_less_urgent(visits, position - 1, position) { until - own.load.end } else { 0 }
+
+  if until > own.load.end {
+    count_before_compute(visits, position, until - 1)
+    rules.why_a_compute_waits(visits, position, until - 1)
+    prove rules.compute_is_blocked(visits, own.priority, until - 1)
+      == is_less_urgent(visits, position - 1, position)
+    one_more_tick(visits, own.priority, own.load.end, until - 1)
+  }
+}
+
+proof fn who_blocks_an_unload(visits: [Visit], position: Int, tick: Int) {
+  require is_planned(visits) and 0 <= position < visits.size
+  require visits[position].compute.end <= tick < visits[position].unload.start
+
+  claim Int(rules.copy_is_blocked(visits, visits[position].priority, tick))
+    == Int(
+      is_less_urgent(visits, position - 1, position)
+        and rules.covers(visits[position - 1].unload, tick)
+    )
+      + Int(
+        is_less_urgent(visits, position + 1, position)
+          and rules.covers(visits[position + 1].load, tick)
+      )
+
+  rules.why_an_unload_waits(visits, position, tick)
+  holder = if position > 0 and rules.covers(visits[position - 1].unload, tick) {
+    position - 1
+  } else {
+    position + 1
+  }
+
+  prove rules.is_copied(visits[holder], tick)
+  prove every i, other in visits { i == holder or not rules.is_copied(other, tick) }
+}
+
+proof fn count_before_unload(visits: [Visit], position: Int, until: Int) {
+  require is_planned(visits) and 0 <= position < visits.size
+
+  spec own = visits[position]
+  spec from = own.compute.end
+  spec by_previous = if is_less_urgent(visits, position - 1, position) {
+    ticks_within(from, until, visits[position - 1].unload.start, visits[position - 1].unload.end)
+  } else {
+    0
+  }
+
+  spec by_next = if is_less_urgent(visits, position + 1, position) {
+    ticks_within(from, until, visits[position + 1].load.start, visits[position + 1].load.end)
+  } else {
+    0
+  }
+
+  require from <= until <= own.unload.start
+  decreases until
+
+  claim rules.copy_blocking(visits, own.priority, from, until) == by_previous + by_next
+
+  if until > from {
+    count_before_unload(visits, position, until - 1)
+    who_blocks_an_unload(visits, position, until - 1)
+    one_more_tick(visits, own.priority, from, until - 1)
+  }
+}
