@@ -123,3 +123,57 @@ pub proof fn one_loads_while_another_runs(schedule: Schedule, running: Size, wai
 
   prove rules.loads_promptly(visits, running + 1, visits[waiting].release)
 }
+
+// All the ticks of a job's response that it didn't spend loading, computing or unloading.
+spec fn ticks_waited(visit: Visit) -> Int {
+  (visit.load.start - visit.release)
+    + (visit.compute.start - visit.load.end)
+    + (visit.unload.start - visit.compute.end)
+}
+
+// The figure that gets quoted is never more than the job waited, and blames no one who isn't less
+// urgent.
+pub proof fn blocking_is_never_invented(schedule: Schedule, job: Size) {
+  require job < schedule.visits.size
+
+  spec visit = schedule.visit(job)
+  spec blocking = schedule.blocking(job)
+
+  claim blocking.total() == blocking.before_load + blocking.before_compute + blocking.before_unload
+  claim 0 <= blocking.total() <= ticks_waited(visit) < visit.response_ticks()
+  claim if every other in schedule.visits { other.priority <= visit.priority } {
+    blocking.total() == 0
+  }
+}
+
+// A job that's more urgent than all the others has no one else to wait for.
+pub proof fn blocking_is_never_hidden(schedule: Schedule, position: Size) {
+  spec visits = schedule.visits
+
+  require position < visits.size
+
+  spec visit = visits[position]
+
+  require every i, other in visits { i == position or other.priority > visit.priority }
+
+  claim schedule.blocking(visit.job).total() == ticks_waited(visit)
+
+  prove schedule.visit(visit.job) == visit
+  prove every tick in visit.release..visit.load.start {
+    rules.copy_is_blocked(visits, visit.priority, tick)
+  } by {
+    rules.why_a_load_waits(visits, position, position, tick)
+  }
+
+  prove every tick in visit.load.end..visit.compute.start {
+    rules.compute_is_blocked(visits, visit.priority, tick)
+  } by {
+    rules.why_a_compute_waits(visits, position, tick)
+  }
+
+  prove every tick in visit.compute.end..visit.unload.start {
+    rules.copy_is_blocked(visits, visit.priority, tick)
+  } by {
+    rules.why_an_unload_waits(visits, position, tick)
+  }
+}

@@ -11,6 +11,8 @@ pub type Schedule {
   pub readonly visits: List<Visit>,  // One for each job, in the order that they ran.
   positions: List<Size>,             // Where each job is in `visits`.
 }
+  claim @visits.all_distinct(visit => visit.job)
+    and every visit in @visits { visit.job < @visits.size }
   claim rules.is_safe(@visits)
   claim rules.loads_most_urgent_first(@visits)
   claim rules.skips_just_the_code_that_is_there(@visits)
