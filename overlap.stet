@@ -45,10 +45,21 @@ pub fn run<E>(
   program: fn(Work, edit [u8]) fails E,
 ) -> Report fails Refusal | E {
   claim if succeeds { rules.all_fit(machine, tasks, jobs) }
-  claim if fails Refusal(refusal) { rules.justifies(refusal, machine, tasks, jobs) }
+  claim if fails Refusal(refusal) {
+    rules.justifies(refusal, machine, tasks, jobs) and local_memory.call_program never called
+  }
+
   claim if succeeds { rules.runs_each_once(result.schedule.visits, jobs) }
   claim if succeeds {
     rules.all_take_their_time(result.schedule.visits, machine, tasks, jobs)
+  }
+
+  claim before local_memory.call_program(work, output) {
+    local_memory.is_fresh_start(work, output, tasks, jobs)
+  }
+
+  claim if succeeds {
+    runner.ran_each_once(jobs) and runner.has_what_was_written(result)
   }
 
   runner.run(machine, tasks, jobs, program)

@@ -15,7 +15,7 @@ pub data Blocking { before_load: Int, before_compute: Int, before_unload: Int }
 pub fn Blocking.total(self) -> Int { @before_load + @before_compute + @before_unload }
 
 // `visits` are in the order that they ran.
-pub fn suffered_by(visits: [Visit], position: Size) -> Blocking {
+internal fn suffered_by(visits: [Visit], position: Size) -> Blocking {
   require position < visits.size
   proved require is_planned(visits)
 

@@ -1,41 +1,107 @@
 // The two halves of fast local memory. Each holds a job's code, then its input, then its output.
 
-import ./visit { Visit }
+import ./rules
+import ./visit { Half, Visit }
 import ./workload { Job, Task }
 
 // What a job can read while it computes. The bytes are those in its half, and not the originals.
 pub data Work { job: Size, task: Size, code: [u8], input: [u8] }
 
-pub type LocalMemory { halves: [List<u8>; 2] }
+// Whether a program is given the whole of one job's code and input, and zeros for its output.
+pub spec fn is_fresh_start(work: Work, output: [u8], tasks: [Task], jobs: [Job]) -> Bool {
+  job = jobs.get(work.job) else return false
+  task = tasks.get(job.task) else return false
+  is_start_of(work, output, task, job)
+}
+
+spec fn is_start_of(work: Work, output: [u8], task: Task, job: Job) -> Bool {
+  work.task == job.task
+    and work.code == task.code
+    and work.input == job.input
+    and output.size == task.output_size
+    and every byte in output { byte == 0 }
+}
+
+pub type LocalMemory { pub readonly halves: [List<u8>; 2] }
+
+pub spec fn has_job(half: [u8], task: Task, job: Job) -> Bool {
+  rules.bytes_of(task, job) <= half.size
+    and half[..task.code.size] == task.code
+    and half[task.code.size..task.code.size + job.input.size] == job.input
+}
+
+pub spec fn output_in(half: [u8], task: Task, job: Job) -> [u8] {
+  end = rules.bytes_of(task, job)
+  if end <= half.size { half[end - task.output_size..end] } else { [] }
+}
+
+pub spec fn LocalMemory.has_half_size(self, size: Int) -> Bool {
+  @halves[0].size == @halves[1].size == size
+}
+
+pub spec fn LocalMemory.differs_only_in(self, before: LocalMemory, half: Half) -> Bool {
+  @halves[1 - half] == before.halves[1 - half] and @halves[half].size == before.halves[half].size
+}
 
 pub fn LocalMemory.new(half_size: Size) -> LocalMemory {
+  claim result.has_half_size(half_size)
+
   LocalMemory { halves: [List.filled(half_size, u8(0)), List.filled(half_size, u8(0))] }
 }
 
-pub fn LocalMemory.load(edit self, visit: Visit, task: Task, job: Job) {
+internal fn LocalMemory.load(edit self, visit: Visit, task: Task, job: Job) {
+  proved require rules.bytes_of(task, job) <= @halves[visit.half].size
+  proved require if visit.skipped_code { @halves[visit.half][..task.code.size] == task.code }
+  claim has_job(@halves[visit.half], task, job) and @differs_only_in(old self, visit.half)
+
   edit half = @halves[visit.half]
   if not visit.skipped_code { half[..task.code.size].copy_from(task.code) }
   half[task.code.size..output_start(task, job)].copy_from(job.input)
 }
 
 // The output is cleared first, so that no job can see or return what an earlier one left behind.
-pub fn LocalMemory.compute<E>(
+internal fn LocalMemory.compute<E>(
   edit self,
   visit: Visit,
   task: Task,
   job: Job,
   program: fn(Work, edit [u8]) fails E,
 ) fails E {
+  proved require has_job(@halves[visit.half], task, job) and visit.task == job.task
+  claim before call_program(work, output) {
+    work.job == visit.job and is_start_of(work, output, task, job)
+  }
+
+  claim if succeeds {
+    has_job(@halves[visit.half], task, job) and @differs_only_in(old self, visit.half)
+  }
+
+  claim if succeeds { call_program.calls.size == 1 }
+  claim if succeeds {
+    every call_program(work, output) returned _ {
+      work.job == visit.job and output == output_in(@halves[visit.half], task, job)
+    }
+  }
+
   @halves[visit.half].edit_split(output_start(task, job), (edit loaded, edit rest) => {
     code = loaded[..task.code.size]
     input = loaded[task.code.size..]
     edit output = rest[..task.output_size]
     output.fill(0)
-    program(Work { job: visit.job, task: visit.task, code, input }, edit output)
+    call_program(Work { job: visit.job, task: visit.task, code, input }, edit output, program)
   })
 }
 
-pub fn LocalMemory.unload(self, visit: Visit, task: Task, job: Job, edit results: List<u8>) {
+// A claim can't name the calls of a closure, so they all go through here.
+pub fn call_program<E>(work: Work, edit output: [u8], program: fn(Work, edit [u8]) fails E)
+    fails E {
+  program(work, edit output)
+}
+
+internal fn LocalMemory.unload(self, visit: Visit, task: Task, job: Job, edit results: List<u8>) {
+  proved require rules.bytes_of(task, job) <= @halves[visit.half].size
+  claim results == old results + output_in(@halves[visit.half], task, job)
+
   start = output_start(task, job)
   results.extend(@halves[visit.half][start..start + task.output_size])
 }

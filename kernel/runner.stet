@@ -1,8 +1,12 @@
 // Carries a schedule out on real bytes.
 
-import ./local_memory { LocalMemory, Work }
+part proofs/runner
+
+import ./local_memory { LocalMemory, Work, call_program, has_job, is_fresh_start, output_in }
+import ./rules
 import ./schedule { Schedule }
 import ./timeline
+import ./visit { Visit }
 import ./workload { Job, Machine, Refusal, Task }
 
 pub type Report {
@@ -10,8 +14,28 @@ pub type Report {
   main_memory: List<u8>,  // The results, in the order that they were unloaded.
   places: List<Place>,    // Where each job's results are.
 }
+  claim @places.size == @schedule.visits.size
+  claim are_within(@main_memory, @places)
 
 type Place { start: Size, end: Size }
+
+spec fn are_within(main_memory: [u8], places: [Place]) -> Bool {
+  every place in places { place.start <= place.end <= main_memory.size }
+}
+
+// Whether the program has been called once for each job.
+pub spec fn ran_each_once(jobs: [Job]) -> Bool {
+  call_program.calls.size == jobs.size and every job in 0..jobs.size {
+    any call_program(work) returned _ { work.job == job }
+  }
+}
+
+// Whether each job's result is just what the program left in that job's output.
+pub spec fn has_what_was_written(report: Report) -> Bool {
+  every call_program(work, output) returned _ {
+    work.job < report.places.size and report.result(work.job) == output
+  }
+}
 
 // Every load, compute and unload takes effect in the order of its start, so `program` sees what
 // the real machine would have had in that half.
@@ -21,12 +45,28 @@ pub fn run<E>(
   jobs: [Job],
   program: fn(Work, edit [u8]) fails E,
 ) -> Report fails Refusal | E {
+  claim if succeeds { rules.all_fit(machine, tasks, jobs) }
+  claim if fails Refusal(refusal) {
+    rules.justifies(refusal, machine, tasks, jobs) and call_program never called
+  }
+
+  claim if succeeds { rules.runs_each_once(result.schedule.visits, jobs) }
+  claim if succeeds {
+    rules.all_take_their_time(result.schedule.visits, machine, tasks, jobs)
+  }
+
+  claim before call_program(work, output) { is_fresh_start(work, output, tasks, jobs) }
+  claim if succeeds { ran_each_once(jobs) }
+  claim if succeeds { has_what_was_written(result) }
+
   schedule = Schedule.new(machine, tasks, jobs)
   visits = schedule.visits[..]
 
   // The bytes of a half that no job reaches aren't worth allocating.
   var largest: Size = 0
-  for job in jobs {
+  for number, job in jobs {
+    invariant every i in 0..number { rules.bytes_of(tasks[jobs[i].task], jobs[i]) <= largest }
+
     largest = max(largest, workload.footprint(tasks[job.task], job))
   }
 
@@ -34,18 +74,38 @@ pub fn run<E>(
 
   var main_memory = List<u8>(), places = List.filled(jobs.size, Place { start: 0, end: 0 })
   var computed = 0
+  spec var written: List<List<u8>> = []  // What each job has written, in the order that they ran.
+  spec plan = Plan { visits, tasks, jobs, half_size: largest }
+  prove plan.is_valid()
   for number in 0..2 * visits.size {
+    spec loaded = loads_among(visits, number)
+    spec unloaded = number - loaded
+
+    invariant plan.is_in(local, unloaded, written, loaded)
+    invariant written.size == computed and records_the_calls(visits, written)
+    invariant places.size == jobs.size and are_within(main_memory, places)
+    invariant has_results(main_memory, places, visits, unloaded, written)
+
+    proof next_copy(visits, number)
     (position, phase) = timeline.nth_copy(visits, number)
     visit = visits[position]
     starts_at = if phase == :load { visit.load.start } else { visit.unload.start }
     while visits.get(computed) is some(due) and due.compute.start <= starts_at {
+      invariant plan.is_in(local, unloaded, written, loaded)
+      invariant written.size == computed and records_the_calls(visits, written)
+      invariant has_results(main_memory, places, visits, unloaded, written)
+
+      proof computing(plan, local, unloaded, written, loaded)
       local.compute(due, tasks[due.task], jobs[due.job], program)
+      spec written = written + [output_in(local.halves[due.half], tasks[due.task], jobs[due.job])]
       computed += 1
     }
 
     if phase == :load {
+      proof loading(plan, local, unloaded, written, loaded)
       local.load(visit, tasks[visit.task], jobs[visit.job])
     } else {
+      proof unloading(plan, local, unloaded, written, loaded)
       start = main_memory.size
       local.unload(visit, tasks[visit.task], jobs[visit.job], edit main_memory)
       places[visit.job] = Place { start, end: main_memory.size }
@@ -58,6 +118,7 @@ pub fn run<E>(
 // The bytes that reached main memory for the job at this position in the list of jobs.
 pub fn Report.result(self, job: Size) -> [u8] {
   require job < @places.size
+  claim never panics
 
   @main_memory[@places[job].start..@places[job].end]
 }
