@@ -54,6 +54,10 @@ pub fn run<E>(
     rules.all_take_their_time(result.schedule.visits, machine, tasks, jobs)
   }
 
+  claim if succeeds {
+    Schedule.new(machine, tasks, jobs) returns planned and planned.visits == result.schedule.visits
+  }
+
   claim before local_memory.call_program(work, output) {
     local_memory.is_fresh_start(work, output, tasks, jobs)
   }

@@ -1,10 +1,13 @@
 // Laws about what a caller gets back. This file is only here for its proofs.
 
+import ./kernel/local_memory { Work, call_program, is_fresh_start }
+import ./kernel/runner { Report }
+import ./overlap
 import ./kernel/rules { are_apart, covers }
 import ./kernel/schedule { Schedule }
 import ./kernel/timeline { Activity, Phase }
 import ./kernel/visit { Span, Visit }
-import ./kernel/workload { Job, Machine, Task }
+import ./kernel/workload { Job, Machine, Refusal, Task }
 
 pub proof fn the_copy_engine_never_touches_the_half_in_use(schedule: Schedule) {
   claim every transfer in schedule.copy_timeline() {
@@ -176,4 +179,54 @@ pub proof fn blocking_is_never_hidden(schedule: Schedule, position: Size) {
   } by {
     rules.why_an_unload_waits(visits, position, tick)
   }
+}
+
+pub data Crashed {}
+
+// A claim on `overlap.run` is only proved for the closures that this package passes it. A proof
+// knows nothing of what a port does, so this one stands for any program: it may write anything, or
+// fail.
+pub port Processor {
+  compute(work: Work, edit output: [u8]) fails Crashed
+}
+
+pub fn run_any_program(machine: Machine, tasks: [Task], jobs: [Job]) -> Report
+    fails Refusal | Crashed {
+  claim never panics
+  claim terminates
+
+  // The program is only ever given one job's own code and input, whole, and zeros for its output.
+  claim before Processor.compute(work, output) { is_fresh_start(work, output, tasks, jobs) }
+
+  // It's called once for each job, and that job's result is what it wrote.
+  claim if succeeds { Processor.compute.calls.size == call_program.calls.size }
+  claim if succeeds {
+    runner.ran_each_once(jobs) and runner.has_what_was_written(result)
+  }
+
+  // The schedule is the one that `Schedule.new` gives.
+  claim if succeeds {
+    Schedule.new(machine, tasks, jobs) returns schedule
+      and schedule.visits == result.schedule.visits
+  }
+
+  // A run only fails if its workload is rightly refused, before any job, or if the program fails.
+  claim if fails Refusal(refusal) {
+    rules.justifies(refusal, machine, tasks, jobs) and Processor.compute never called
+  }
+
+  claim (fails Crashed) == (Processor.compute failed _)
+
+  overlap.run(machine, tasks, jobs, (work, edit output) => Processor.compute(work, edit output))
+}
+
+// Two of those claims go by what `call_program` leaves in an output. That's just what the program
+// left.
+pub fn call_any_program(work: Work, edit output: [u8]) fails Crashed {
+  claim if succeeds { Processor.compute.calls.size == 1 }
+  claim if succeeds {
+    every Processor.compute(given, written) returned _ { given == work and written == output }
+  }
+
+  call_program(work, edit output, (given, edit bytes) => Processor.compute(given, edit bytes))
 }

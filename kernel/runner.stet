@@ -45,14 +45,12 @@ pub fn run<E>(
   jobs: [Job],
   program: fn(Work, edit [u8]) fails E,
 ) -> Report fails Refusal | E {
-  claim if succeeds { rules.all_fit(machine, tasks, jobs) }
   claim if fails Refusal(refusal) {
     rules.justifies(refusal, machine, tasks, jobs) and call_program never called
   }
 
-  claim if succeeds { rules.runs_each_once(result.schedule.visits, jobs) }
   claim if succeeds {
-    rules.all_take_their_time(result.schedule.visits, machine, tasks, jobs)
+    Schedule.new(machine, tasks, jobs) returns planned and planned.visits == result.schedule.visits
   }
 
   claim before call_program(work, output) { is_fresh_start(work, output, tasks, jobs) }
