@@ -58,6 +58,8 @@ pub fn plan(machine: Machine, tasks: [Task], jobs: [Job]) -> List<Visit> fails R
     rules.is_prompt(result) and rules.counts_loads_before_release(result)
   }
 
+  claim if succeeds { rules.settles_its_choices(result) }
+
   workload.check_jobs(machine, tasks, jobs)
 
   var planner = Planner {}, queue = ReadyQueue.new(jobs)
@@ -77,6 +79,17 @@ pub fn plan(machine: Machine, tasks: [Task], jobs: [Job]) -> List<Visit> fails R
     invariant every number, job in jobs {
       queue.accepted.has(number) or every i in 0..planner.visits.size {
         rules.loads_promptly(planner.visits, i, job.release)
+      }
+    }
+
+    invariant rules.breaks_ties_by_arrival(planner.visits)
+    invariant rules.unloads_pass_only_less_urgent_loads(planner.visits)
+    invariant rules.loads_pass_no_more_urgent_unload(planner.visits)
+    invariant rules.picks_its_halves(planner.visits)
+    invariant every number, job in jobs {
+      queue.accepted.has(number) or every i, visit in planner.visits {
+        rules.wins_a_tie(visit, number, job.priority, job.release)
+          and rules.unload_may_pass(planner.visits, i, job.priority, job.release)
       }
     }
 
@@ -130,6 +143,7 @@ fn Planner.place(edit self, machine: Machine, task: Task, job: Job, offer: Offer
   claim if succeeds { @is_safe() and @visits.size == old @visits.size + 1 }
   claim if succeeds { @tracks_its_code() }
   claim if succeeds { @is_prompt() }
+  claim if succeeds and rules.picks_its_halves(old @visits) { rules.picks_its_halves(@visits) }
   claim if succeeds {
     every i, before in old @visits {
       @visits[i] == Visit { ..before, unload: @visits[i].unload }

@@ -20,7 +20,7 @@ pub type ReadyQueue {
   pub readonly accepted: ProofOnly<List<Size>> = proof_only([]),
   pub readonly accepted_at: ProofOnly<List<Ticks>> = proof_only([]),
 }
-  // Each job arrives once, in order of release.
+  // Each job arrives once, in order of release, and then of its place in the list.
   claim @released <= @arrivals.size == @jobs.size
   claim every arrival in @arrivals { arrival.job < @jobs.size }
   claim @arrivals.all_distinct(arrival => arrival.job)
@@ -28,9 +28,7 @@ pub type ReadyQueue {
     any arrival in @arrivals { arrival.job == job }
   }
   claim every j in 0..@arrivals.size {
-    every i in 0..j {
-      @jobs[@arrivals[i].job].release <= @jobs[@arrivals[j].job].release
-    }
+    every i in 0..j { arrives_before(@jobs, @arrivals[i].job, @arrivals[j].job) }
   }
   claim every i in 0..@released { @jobs[@arrivals[i].job].release <= @now }
 
@@ -94,6 +92,15 @@ pub fn ReadyQueue.offer(edit self, earliest: Ticks) -> Offer? {
     is_count_before(offer.loads_before_release, @accepted_at, @jobs[offer.job].release)
   }
 
+  claim if result is some(offer) {
+    every number, job in @jobs {
+      @accepted.has(number)
+        or number == offer.job
+        or job.priority != @jobs[offer.job].priority
+        or arrives_before(@jobs, offer.job, number)
+    }
+  }
+
   // Time moves no further than it has to.
   claim if result is some(offer) {
     @now == offer.at and every number, job in @jobs {
@@ -133,6 +140,12 @@ pub fn ReadyQueue.accept(edit self) {
 // Whether `count` is how many of these moments are before `release`. Those are the first ones.
 pub spec fn is_count_before(count: Int, moments: [Ticks], release: Int) -> Bool {
   count <= moments.size and every i, moment in moments { (i < count) == (moment < release) }
+}
+
+spec fn arrives_before(jobs: [Job], a: Size, b: Size) -> Bool {
+  a < jobs.size
+    and b < jobs.size
+    and (jobs[a].release < jobs[b].release or (jobs[a].release == jobs[b].release and a < b))
 }
 
 pub spec fn ReadyQueue.has_offer(self) -> Bool {

@@ -1,6 +1,6 @@
 // The rules that a schedule is proved to keep. Nothing here is compiled.
 
-part rules/blocked, rules/promptness, rules/refusals, rules/waiting
+part rules/blocked, rules/choices, rules/promptness, rules/refusals, rules/waiting
 
 import ./visit { Span, Visit }
 import ./workload { Job, Machine, Refusal, Task }

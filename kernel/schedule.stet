@@ -17,6 +17,7 @@ pub type Schedule {
   claim rules.loads_most_urgent_first(@visits)
   claim rules.skips_just_the_code_that_is_there(@visits)
   claim rules.is_prompt(@visits)
+  claim rules.settles_its_choices(@visits)
   claim rules.counts_loads_before_release(@visits)
   claim @positions.size == @visits.size
     and every job, position in @positions { @visits.get(position)?.job == job }
