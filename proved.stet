@@ -78,8 +78,6 @@ pub proof fn the_processor_never_idles_while_a_job_is_loaded(
   require visits[position].load.end <= tick < visits[position].compute.start
 
   claim any other in visits { covers(other.compute, tick) }
-
-  rules.why_a_compute_waits(visits, position, tick)
 }
 
 pub proof fn the_copy_engine_never_idles_while_results_wait(
@@ -93,8 +91,6 @@ pub proof fn the_copy_engine_never_idles_while_results_wait(
   require visits[position].compute.end <= tick < visits[position].unload.start
 
   claim rules.engine_is_busy(visits, tick)
-
-  rules.why_an_unload_waits(visits, position, tick)
 }
 
 pub proof fn a_released_job_only_waits_for_a_copy_or_a_half(
@@ -123,8 +119,6 @@ pub proof fn one_loads_while_another_runs(schedule: Schedule, running: Size, wai
   spec earliest = max(max(visits[running].load.end, other_half_free), visits[waiting].release)
 
   claim if earliest < visits[running].compute.end { visits[running + 1].load.start <= earliest }
-
-  prove rules.loads_promptly(visits, running + 1, visits[waiting].release)
 }
 
 // All the ticks of a job's response that it didn't spend loading, computing or unloading.

@@ -40,19 +40,4 @@ pub proof fn one_more(numbers: [Size], next: Size, machine: Machine, tasks: [Tas
 
   claim later == of(numbers, machine, tasks, jobs) + ticks_alone(machine, tasks, jobs[next])
   claim if has_time_for(machine, tasks, jobs) { later <= Int.max_value() }
-
-  more_work(numbers, next, machine, tasks, jobs)
-}
-
-proof fn more_work(numbers: [Size], next: Size, machine: Machine, tasks: [Task], jobs: [Job]) {
-  require not numbers.has(next)
-
-  spec added = if next < jobs.size { ticks_alone(machine, tasks, jobs[next]) } else { 0 }
-
-  claim work_of(numbers + [next], machine, tasks, jobs)
-    == work_of(numbers, machine, tasks, jobs) + added
-
-  if jobs.size > 0 {
-    more_work(numbers, next, machine, tasks, jobs[..jobs.size - 1])
-  }
 }

@@ -1,6 +1,5 @@
 // Why looking at a few neighbors gives the same figures as counting every tick against every job.
-// For each of a job's three waits, one lemma says who can block it on a tick, and one adds those
-// up.
+// The lemmas say who can block a job on one tick of a wait, and then add those ticks up.
 
 part of blocking
 
@@ -22,17 +21,6 @@ spec fn ticks_within(from: Int, until: Int, start: Int, end: Int) -> Int {
   max(min(until, end) - max(from, start), 0)
 }
 
-proof fn one_more_tick(visits: [Visit], priority: Int, from: Int, tick: Int) {
-  require from <= tick
-
-  claim rules.copy_blocking(visits, priority, from, tick + 1)
-    == rules.copy_blocking(visits, priority, from, tick)
-      + Int(rules.copy_is_blocked(visits, priority, tick))
-  claim rules.compute_blocking(visits, priority, from, tick + 1)
-    == rules.compute_blocking(visits, priority, from, tick)
-      + Int(rules.compute_is_blocked(visits, priority, tick))
-}
-
 // Whether the job at `resident` is what a load would be waiting for on this tick.
 spec fn holds_up_loads(visits: [Visit], resident: Int, tick: Int) -> Bool {
   0 <= resident < visits.size - 1
@@ -50,26 +38,7 @@ spec fn ticks_held(visits: [Visit], resident: Int, position: Int, until: Int) ->
     + ticks_within(from, until, holder.unload.start, holder.unload.end)
 }
 
-// A job that's holding up loads is the only one that a load can be waiting for.
-proof fn the_holder_decides(visits: [Visit], resident: Int, priority: Int, tick: Int) {
-  require is_planned(visits) and holds_up_loads(visits, resident, tick)
-
-  claim rules.copy_is_blocked(visits, priority, tick) == (visits[resident].priority > priority)
-  claim every other in 0..visits.size {
-    other == resident or not holds_up_loads(visits, other, tick)
-  }
-
-  prove rules.computes_promptly(visits, resident)
-
-  if rules.is_copied(visits[resident], tick) {
-    prove every i, other in visits { i == resident or not rules.is_copied(other, tick) }
-  } else {
-    prove rules.covers(visits[resident].compute, tick)
-    prove every other in visits { not rules.is_copied(other, tick) }
-    prove every i, other in visits { i == resident or not rules.covers(other.compute, tick) }
-  }
-}
-
+// Only the last two jobs that started to load before its release can block a job's load.
 proof fn who_blocks_a_load(visits: [Visit], position: Int, tick: Int) {
   require is_planned(visits) and 0 <= position < visits.size
 
@@ -84,11 +53,11 @@ proof fn who_blocks_a_load(visits: [Visit], position: Int, tick: Int) {
 
   rules.why_a_load_waits(visits, position, position, tick)
   prove any i in 0..position { holds_up_loads(visits, i, tick) }
-  if range_list(0, position).first_where(i => holds_up_loads(visits, i, tick)) is some(holder) {
-    the_holder_decides(visits, holder, own.priority, tick)
-    prove holder >= first
-    prove holder <= first + 1 or visits[holder].priority <= own.priority
-  }
+
+  // The jobs before those two had left by the release. The jobs after them started to load while
+  // this one was waiting, so they're at least as urgent.
+  prove every i in 0..first { visits[i].unload.end <= own.release }
+  prove every i in first + 2..position { visits[i].priority <= own.priority }
 }
 
 proof fn count_before_load(visits: [Visit], position: Int, until: Int) {
@@ -106,7 +75,8 @@ proof fn count_before_load(visits: [Visit], position: Int, until: Int) {
   if until > own.release {
     count_before_load(visits, position, until - 1)
     who_blocks_a_load(visits, position, until - 1)
-    one_more_tick(visits, own.priority, own.release, until - 1)
+
+    // The tick goes to whichever of the two jobs held the load up, if either did.
     held_one_more_tick(visits, first, position, until - 1)
     held_one_more_tick(visits, first + 1, position, until - 1)
   }
@@ -131,13 +101,7 @@ proof fn count_before_compute(visits: [Visit], position: Int, until: Int) {
   claim rules.compute_blocking(visits, own.priority, own.load.end, until)
     == if is_less_urgent(visits, position - 1, position) { until - own.load.end } else { 0 }
 
-  if until > own.load.end {
-    count_before_compute(visits, position, until - 1)
-    rules.why_a_compute_waits(visits, position, until - 1)
-    prove rules.compute_is_blocked(visits, own.priority, until - 1)
-      == is_less_urgent(visits, position - 1, position)
-    one_more_tick(visits, own.priority, own.load.end, until - 1)
-  }
+  if until > own.load.end { count_before_compute(visits, position, until - 1) }
 }
 
 proof fn who_blocks_an_unload(visits: [Visit], position: Int, tick: Int) {
@@ -153,16 +117,6 @@ proof fn who_blocks_an_unload(visits: [Visit], position: Int, tick: Int) {
         is_less_urgent(visits, position + 1, position)
           and rules.covers(visits[position + 1].load, tick)
       )
-
-  rules.why_an_unload_waits(visits, position, tick)
-  holder = if position > 0 and rules.covers(visits[position - 1].unload, tick) {
-    position - 1
-  } else {
-    position + 1
-  }
-
-  prove rules.is_copied(visits[holder], tick)
-  prove every i, other in visits { i == holder or not rules.is_copied(other, tick) }
 }
 
 proof fn count_before_unload(visits: [Visit], position: Int, until: Int) {
@@ -190,6 +144,5 @@ proof fn count_before_unload(visits: [Visit], position: Int, until: Int) {
   if until > from {
     count_before_unload(visits, position, until - 1)
     who_blocks_an_unload(visits, position, until - 1)
-    one_more_tick(visits, own.priority, from, until - 1)
   }
 }

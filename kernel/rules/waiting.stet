@@ -24,9 +24,6 @@ pub proof fn why_a_compute_waits(visits: [Visit], position: Int, tick: Int) {
   require visits[position].load.end <= tick < visits[position].compute.start
 
   claim position > 0 and covers(visits[position - 1].compute, tick)
-
-  prove computes_promptly(visits, position)
-  prove computes_promptly(visits, position - 1)
 }
 
 pub proof fn why_an_unload_waits(visits: [Visit], position: Int, tick: Int) {
@@ -35,10 +32,6 @@ pub proof fn why_an_unload_waits(visits: [Visit], position: Int, tick: Int) {
 
   claim (position > 0 and covers(visits[position - 1].unload, tick))
     or (position + 1 < visits.size and covers(visits[position + 1].load, tick))
-
-  prove unloads_promptly(visits, position)
-
-  if position > 0 { prove unloads_promptly(visits, position - 1) }
 }
 
 // The job at `position` is waiting, and the load at `later` has yet to start.
@@ -51,10 +44,5 @@ pub proof fn why_a_load_waits(visits: [Visit], position: Int, later: Int, tick: 
 
   if later > 0 and tick < visits[later - 1].load.start {
     why_a_load_waits(visits, position, later - 1, tick)
-  } else {
-    prove loads_promptly(visits, later, visits[position].release)
-    if later > 1 {
-      prove computes_promptly(visits, later - 2) and unloads_promptly(visits, later - 2)
-    }
   }
 }
