@@ -58,6 +58,7 @@ pub fn run<E>(
     Schedule.new(machine, tasks, jobs) returns planned and planned.visits == result.schedule.visits
   }
 
+  // The program gets each job's own bytes, and each result is what it wrote for that job.
   claim before local_memory.call_program(work, output) {
     local_memory.is_fresh_start(work, output, tasks, jobs)
   }

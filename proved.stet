@@ -1,13 +1,13 @@
 // Laws about what a caller gets back. This file is only here for its proofs.
 
 import ./kernel/local_memory { Work, call_program, is_fresh_start }
-import ./kernel/runner { Report }
-import ./overlap
 import ./kernel/rules { are_apart, covers }
+import ./kernel/runner { Report }
 import ./kernel/schedule { Schedule }
 import ./kernel/timeline { Activity, Phase }
 import ./kernel/visit { Span, Visit }
 import ./kernel/workload { Job, Machine, Refusal, Task }
+import ./overlap
 
 pub proof fn the_copy_engine_never_touches_the_half_in_use(schedule: Schedule) {
   claim every transfer in schedule.copy_timeline() {

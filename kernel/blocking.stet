@@ -14,7 +14,8 @@ pub data Blocking { before_load: Int, before_compute: Int, before_unload: Int }
 
 pub fn Blocking.total(self) -> Int { @before_load + @before_compute + @before_unload }
 
-// `visits` are in the order that they ran.
+// `visits` are in the order that they ran. If this were pub, each program that imports the package
+// would have to prove its `proved require` again.
 internal fn suffered_by(visits: [Visit], position: Size) -> Blocking {
   require position < visits.size
   proved require is_planned(visits)

@@ -49,6 +49,8 @@ pub fn LocalMemory.new(half_size: Size) -> LocalMemory {
   LocalMemory { halves: [List.filled(half_size, u8(0)), List.filled(half_size, u8(0))] }
 }
 
+// The three phases are internal. If they were pub, each program that imports the package would have
+// to prove their `proved require` lines again.
 internal fn LocalMemory.load(edit self, visit: Visit, task: Task, job: Job) {
   proved require rules.bytes_of(task, job) <= @halves[visit.half].size
   proved require if visit.skipped_code { @halves[visit.half][..task.code.size] == task.code }

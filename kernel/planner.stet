@@ -75,6 +75,7 @@ pub fn plan(machine: Machine, tasks: [Task], jobs: [Job]) -> List<Visit> fails R
         or every visit in planner.visits { rules.may_pass(visit, job.priority, job.release) }
     }
 
+    // No load started late, for the jobs that have run or for those that are still queued.
     invariant rules.all_load_promptly(planner.visits)
     invariant every number, job in jobs {
       queue.accepted.has(number) or every i in 0..planner.visits.size {
@@ -82,6 +83,7 @@ pub fn plan(machine: Machine, tasks: [Task], jobs: [Job]) -> List<Visit> fails R
       }
     }
 
+    // Nor was any tie settled the wrong way.
     invariant rules.breaks_ties_by_arrival(planner.visits)
     invariant rules.unloads_pass_only_less_urgent_loads(planner.visits)
     invariant rules.loads_pass_no_more_urgent_unload(planner.visits)
@@ -93,8 +95,11 @@ pub fn plan(machine: Machine, tasks: [Task], jobs: [Job]) -> List<Visit> fails R
       }
     }
 
+    // The queue counts loads by when it gave them out, which is when they started.
     invariant queue.accepted_at == planner.visits.map(visit => visit.load.start)
     invariant rules.counts_loads_before_release(planner.visits)
+
+    // The jobs so far end no later than they would one at a time.
     invariant queue.now <= planner.engine_free
     invariant planner.end() <= horizon.of(queue.accepted, machine, tasks, jobs)
 
@@ -108,6 +113,7 @@ pub fn plan(machine: Machine, tasks: [Task], jobs: [Job]) -> List<Visit> fails R
       offer = queue.offer(last.unload.end) else panic("an offer stands until it's accepted")
     }
 
+    // So if this job runs out of ticks, the workload was too long.
     prove offer.at <= horizon.of(queue.accepted, machine, tasks, jobs)
     proof horizon.one_more(queue.accepted, offer.job, machine, tasks, jobs)
     queue.accept()
@@ -138,12 +144,17 @@ fn Planner.place(edit self, machine: Machine, task: Task, job: Job, offer: Offer
 
   spec deadline = max(old @end(), offer.at) + rules.ticks_of(machine, task, job)
 
+  // The job adds no more time than it would take alone, and only a lack of ticks can stop it.
   claim if succeeds { @end() <= deadline and offer.at <= @engine_free }
   claim if fails refusal { refusal is :clock_overflow and deadline > Int.max_value() }
+
+  // These are the parts of `is_valid`. As one claim, they take too long to prove.
   claim if succeeds { @is_safe() and @visits.size == old @visits.size + 1 }
   claim if succeeds { @tracks_its_code() }
   claim if succeeds { @is_prompt() }
   claim if succeeds and rules.picks_its_halves(old @visits) { rules.picks_its_halves(@visits) }
+
+  // Of the earlier visits, only the last one's unload can change, and only by being pushed back.
   claim if succeeds {
     every i, before in old @visits {
       @visits[i] == Visit { ..before, unload: @visits[i].unload }

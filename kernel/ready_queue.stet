@@ -92,6 +92,7 @@ pub fn ReadyQueue.offer(edit self, earliest: Ticks) -> Offer? {
     is_count_before(offer.loads_before_release, @accepted_at, @jobs[offer.job].release)
   }
 
+  // Among jobs of its priority, it's the first to arrive.
   claim if result is some(offer) {
     every number, job in @jobs {
       @accepted.has(number)

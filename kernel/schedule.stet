@@ -52,6 +52,7 @@ pub fn Schedule.new(machine: Machine, tasks: [Task], jobs: [Job]) -> Schedule fa
 // What happened to the job at this position in the list of jobs.
 pub fn Schedule.visit(self, job: Size) -> Visit {
   require job < @positions.size
+  claim never panics
   claim result.job == job and @visits.has(result)
 
   @visits[@positions[job]]
@@ -75,7 +76,15 @@ pub fn Schedule.blocking(self, job: Size) -> Blocking {
 }
 
 // What the processor did, in order of time.
-pub fn Schedule.processor_timeline(self) -> List<Activity> { timeline.of_processor(@visits) }
+pub fn Schedule.processor_timeline(self) -> List<Activity> {
+  claim never panics
+
+  timeline.of_processor(@visits)
+}
 
 // The copy engine's loads and unloads, in order of time.
-pub fn Schedule.copy_timeline(self) -> List<Activity> { timeline.of_copy_engine(@visits) }
+pub fn Schedule.copy_timeline(self) -> List<Activity> {
+  claim never panics
+
+  timeline.of_copy_engine(@visits)
+}
