@@ -19,15 +19,18 @@
 5. A code load is skipped when that half already holds the right code, and never otherwise.
 6. The blocking that's reported is what the job really suffered, and at most two less urgent jobs
    compute between its release and its own turn.
+7. Neither the processor nor the copy engine is idle while it has something that it could do.
+8. A workload is refused only if a job names no task or doesn't fit in a half, or if its schedule
+   would outlast an Int.
 
 ## Other rules
 - Among released jobs of equal priority, the earlier release loads first, and then the earlier place
   in the list.
-- The copy engine is never idle while it has something that it could do. If a load and an unload
-  could both start, the more urgent job's goes first, and a tie goes to the load.
+- If a load and an unload could both start, the more urgent job's goes first, and a tie goes to the
+  load.
 - A job that's released on a tick can be chosen on that tick.
-- A job follows the last one into its half if that half is free and has its code. Otherwise it gets
-  the other half, so it never waits for a busy half to save a load.
+- The first job gets half 0. A job follows the last one into its half if that half is free and has
+  its code. Otherwise it gets the other half, so it never waits for a busy half to save a load.
 - "The right code" means the same task's. Two tasks with equal bytes don't share them.
 - A job that waits to compute is waiting for the job on the processor. One that waits for a load or
   an unload is waiting for the job being copied or, if there's none, for the one on the processor.

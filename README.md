@@ -72,7 +72,10 @@ job  task    release  response  blocked  code     result
 ```
 
 ## What's proved
-Of every schedule that's returned:
+The rules are written out in kernel/rules.stet and kernel/rules/, and the laws that follow from them
+are in proved.stet.
+
+**The schedule**
 - Every job is loaded, computed and unloaded exactly once, in that order, and not before its release.
   Each copy lasts as long as its bytes need, and each compute as long as its task says.
 - The copy engine never touches the half that the processor is using, and each of them does one
@@ -81,14 +84,54 @@ Of every schedule that's returned:
 - No load passes over a more urgent job that has been released. At most two less urgent jobs are in
   local memory between a job's release and its own load.
 - A code load is skipped exactly when the last job in that half was of the same task.
+- Ties are settled as NOTES.md says, and so is whether a job follows the last one into its half.
+
+**Nothing idles needlessly**
+- On each tick that a loaded job waits, the processor is busy. On each tick that results wait, the
+  copy engine is. On each tick that a released job waits, the engine is busy or both halves are full.
+- A load doesn't wait for the running job to finish. It starts as soon as that job is loaded, the
+  other half is free, and a job has been released.
+
+**The bytes,** for jobs of any size, and whatever your closure writes
+- Your closure is only ever given one job's own code and input, whole, with an output of the right
+  size that's all zeros. That includes a job whose code load was skipped.
+- If the run succeeds, the closure was called once for each job, and `report.result(job)` is exactly
+  what it left in that job's output. The report's schedule is the one that `Schedule.new` gives.
+
+**The blocking figures**
+- Each of a job's three figures equals a count of every tick of that wait, against every other job,
+  by the definition in NOTES.md. `loads_before_release` is how many loads started before its release.
+- The total is never more than the job waited. It's 0 if no job is less urgent, and it's all of the
+  waiting if every other job is.
+
+**Refusals**
+- A workload is accepted if each job names a task and fits in a half, and the last release plus the
+  time for all the jobs, one at a time and each loading its code, fits in an Int.
+- One with a job that names no task or doesn't fit is always refused, and the refusal names the first
+  such job, with the right numbers. No job of a refused workload runs.
+- `Schedule.new` and `run` always end and never panic, unless your closure hangs or panics. `run`
+  fails only with a refusal or your closure's failure. Reading a visit, a timeline, a job's blocking
+  or its result never panics, if the job exists.
+
+**Where the proofs stop**
+- They suppose that memory doesn't run out. Nothing refuses a workload whose results are too large
+  for the computer that's simulating it.
+- They rest on the claims of Stet's own library, such as those of its heap and its sort.
+- Stet proves `run` for each closure that it's given. Here that includes one that calls a port, which
+  may write anything or fail, and so stands for yours.
 
 ## What's only tested
-- **The bytes.** That a job sees its own code and input, and that its results arrive unchanged, is
-  tested by comparing each job with the same one run alone.
-- **The blocking figures, the ties, the choice of half, and that nothing waits for no reason.** These
-  are compared with a plain kernel that steps through every tick (tests/model.tests).
-- **Which workloads are refused,** and that no others panic. Indexes and sums that aren't proved are
-  checked at run time.
+- **The very end of the clock.** Past the bound above, a workload is accepted just when its real
+  schedule ends by the last tick that an Int can count.
+- **That your closure is called in the order of the processor's timeline,** and that a run stops at
+  its first failure.
+- **That the first job gets half 0,** and the wording of refusals.
+
+The tests also compare schedules and blocking with a plain kernel that steps through every tick
+(tests/model.tests), and results with each job run alone, on jobs of up to 256 KB.
+
+Only a job's position is left to be checked at run time: `visit`, `blocking` and `result` panic if
+there's no such job.
 
 ## Speed
 The kernel's work grows with the number of jobs and their bytes, and not with the number of ticks.
