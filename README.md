@@ -128,10 +128,10 @@ are in proved.stet.
 - **That the first job gets half 0,** and the wording of refusals.
 
 The tests also compare schedules and blocking with a plain kernel that steps through every tick
-(tests/model.tests), and results with each job run alone, on jobs of up to 256 KB.
+(tests/model.tests). They compare results with each job run alone, for jobs of up to 256 KB.
 
-Only a job's position is left to be checked at run time: `visit`, `blocking` and `result` panic if
-there's no such job.
+A caller's own mistakes are checked at run time. `visit`, `blocking` and `result` panic if there's no
+such job, and so does building a Machine, a Task or a Job with a number that's outside its type.
 
 ## Speed
 The kernel's work grows with the number of jobs and their bytes, and not with the number of ticks.
