@@ -224,3 +224,19 @@ pub fn call_any_program(work: Work, edit output: [u8]) fails Crashed {
 
   call_program(work, edit output, (given, edit bytes) => Processor.compute(given, edit bytes))
 }
+
+// Whatever a caller reads from a report is there, and can be worked out without a panic. The laws
+// above can't show that, since they only cover the calls that return.
+pub fn read_any_report(machine: Machine, tasks: [Task], jobs: [Job]) fails Refusal | Crashed {
+  claim never panics
+
+  report = run_any_program(machine, tasks, jobs)
+  for job in 0..jobs.size {
+    _ = report.result(job)
+    _ = report.schedule.visit(job).response_ticks()
+    _ = report.schedule.blocking(job).total()
+  }
+
+  for entry in report.schedule.processor_timeline() { _ = entry.span.ticks() }
+  for entry in report.schedule.copy_timeline() { _ = entry.span.ticks() }
+}
