@@ -8,9 +8,12 @@ part proofs/blocking
 
 import ./rules
 import ./visit { Span, Visit }
+import ./workload { Ticks }
 
-// The ticks for which a job waited on less urgent ones, before each of its phases.
-pub data Blocking { before_load: Int, before_compute: Int, before_unload: Int }
+// The ticks for which a job waited on less urgent ones, before each of its phases. They're all
+// ticks of one schedule, so an Int can count their total.
+pub data Blocking { before_load: Ticks, before_compute: Ticks, before_unload: Ticks }
+  where before_load <= Int.max_value() - before_compute - before_unload
 
 pub fn Blocking.total(self) -> Int { @before_load + @before_compute + @before_unload }
 
@@ -34,24 +37,20 @@ internal fn suffered_by(visits: [Visit], position: Size) -> Blocking {
   }
 
   visit = visits[position]
-  var blocking = Blocking {
-    before_load: before_load(visits, position),
-    before_compute: 0,
-    before_unload: 0,
-  }
+  var before_compute = 0, before_unload = 0
 
   // Once a job is loaded, only its neighbors in the other half can get in its way.
   unload_wait = Span { start: visit.compute.end, end: visit.unload.start }
   if visits.get(position - 1) is some(previous) and previous.priority > visit.priority {
-    blocking.before_compute = visit.compute.start - visit.load.end
-    blocking.before_unload += shared_ticks(unload_wait, previous.unload)
+    before_compute = visit.compute.start - visit.load.end
+    before_unload += shared_ticks(unload_wait, previous.unload)
   }
 
   if visits.get(position + 1) is some(next) and next.priority > visit.priority {
-    blocking.before_unload += shared_ticks(unload_wait, next.load)
+    before_unload += shared_ticks(unload_wait, next.load)
   }
 
-  blocking
+  Blocking { before_load: before_load(visits, position), before_compute, before_unload }
 }
 
 // No less urgent job starts to load while this one waits. So only the last two that started before

@@ -1,4 +1,4 @@
-import overlap { Job, Machine, Refusal, Schedule, Task }
+import overlap { Blocking, Job, Machine, Refusal, Schedule, Task }
 import ./workloads { for_workloads }
 
 // A failure is fine here, but a panic isn't.
@@ -48,6 +48,19 @@ test "any workload may end on the last tick that an Int can count, but not after
     too_late = in_time.map(job => Job { ..job, release: job.release + 1 })
     expect Schedule.new(work.machine, work.tasks, too_late) fails :clock_overflow
   })
+}
+
+test "a job can be blocked for nearly every tick that an Int can count" {
+  long = Int.max_value() / 2 - 2
+  machine = Machine { half_size: 0, bytes_per_tick: 1 }
+  tasks = [long, 1].map(compute_ticks => Task { code: [], output_size: 0, compute_ticks })
+  slow = Job { task: 0, priority: 1, release: 0, input: "" }
+  urgent = Job { task: 1, priority: 0, release: 2, input: "" }
+  schedule = Schedule.new(machine, tasks, [slow, slow, urgent])
+  expect schedule.blocking(2)
+    == Blocking { before_load: long, before_compute: long - 2, before_unload: 0 }
+  expect schedule.blocking(2).total() == 2 * long - 2
+  expect schedule.visit(2).response_ticks() == 2 * long + 1
 }
 
 test "the fastest bus moves anything in a tick" {
