@@ -84,7 +84,8 @@ are in proved.stet.
 - No load passes over a more urgent job that has been released. At most two less urgent jobs are in
   local memory between a job's release and its own load.
 - A code load is skipped exactly when the last job in that half was of the same task.
-- Ties are settled as NOTES.md says, and so is whether a job follows the last one into its half.
+- Ties are settled as NOTES.md says, and so is which half each job gets.
+- A job's `response_ticks()` run from its release to the end of its unload.
 
 **Nothing idles needlessly**
 - On each tick that a loaded job waits, the processor is busy. On each tick that results wait, the
@@ -125,7 +126,7 @@ are in proved.stet.
   schedule ends by the last tick that an Int can count.
 - **That your closure is called in the order of the processor's timeline,** and that a run stops at
   its first failure.
-- **That the first job gets half 0,** and the wording of refusals.
+- **The wording of refusals.**
 
 The tests also compare schedules and blocking with a plain kernel that steps through every tick
 (tests/model.tests). They compare results with each job run alone, for jobs of up to 256 KB.

@@ -128,6 +128,16 @@ spec fn ticks_waited(visit: Visit) -> Int {
     + (visit.unload.start - visit.compute.end)
 }
 
+pub proof fn a_response_is_all_waiting_and_working(schedule: Schedule, job: Size) {
+  require job < schedule.visits.size
+
+  spec visit = schedule.visit(job)
+
+  claim visit.response_ticks()
+    == ticks_waited(visit) + visit.load.ticks() + visit.compute.ticks() + visit.unload.ticks()
+  claim visit.release + visit.response_ticks() == visit.unload.end
+}
+
 // The figure that gets quoted is never more than the job waited, and blames no one who isn't less
 // urgent.
 pub proof fn blocking_is_never_invented(schedule: Schedule, job: Size) {

@@ -46,9 +46,10 @@ pub spec fn loads_pass_no_more_urgent_unload(visits: [Visit]) -> Bool {
   }
 }
 
-// A job follows the last one into its half just when that half is free and has its code.
+// The first job gets half 0. Any other follows the last one into its half just when that half is
+// free and has its code.
 pub spec fn picks_its_halves(visits: [Visit]) -> Bool {
-  every i in 1..visits.size {
+  (visits.size == 0 or visits[0].half == 0) and every i in 1..visits.size {
     previous = visits[i - 1]
     (visits[i].half == previous.half)
       == (previous.unload.end <= visits[i].load.start and previous.task == visits[i].task)
