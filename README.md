@@ -96,6 +96,7 @@ are in proved.stet.
 **The bytes,** for jobs of any size, and whatever your closure writes
 - Your closure is only ever given one job's own code and input, whole, with an output of the right
   size that's all zeros. That includes a job whose code load was skipped.
+- It's called in the order of the processor's timeline, and never again once it has failed.
 - If the run succeeds, the closure was called once for each job, and `report.result(job)` is exactly
   what it left in that job's output. The report's schedule is the one that `Schedule.new` gives.
 
@@ -124,8 +125,6 @@ are in proved.stet.
 ## What's only tested
 - **The very end of the clock.** Past the bound above, a workload is accepted just when its real
   schedule ends by the last tick that an Int can count.
-- **That your closure is called in the order of the processor's timeline,** and that a run stops at
-  its first failure.
 - **The wording of refusals.**
 
 The tests also compare schedules and blocking with a plain kernel that steps through every tick

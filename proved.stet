@@ -214,6 +214,14 @@ pub fn run_any_program(machine: Machine, tasks: [Task], jobs: [Job]) -> Report
       and schedule.visits == result.schedule.visits
   }
 
+  // The program is called in that schedule's order, and never again once it has failed.
+  claim before Processor.compute(work, _) {
+    Schedule.new(machine, tasks, jobs) returns schedule
+      and schedule.visits.get(Processor.compute.calls.size)?.job == work.job
+  }
+
+  claim before Processor.compute(_, _) { Processor.compute never failed }
+
   // A run only fails if its workload is rightly refused, before any job, or if the program fails.
   claim if fails Refusal(refusal) {
     rules.justifies(refusal, machine, tasks, jobs) and Processor.compute never called
