@@ -48,7 +48,9 @@ fn main() {
 | `schedule.visit(job)`, `schedule.visits` | A job's half, its three spans, and whether its code load was skipped |
 | `schedule.blocking(job)` | The ticks that it waited on less urgent jobs before each phase, and their `total()` |
 
-NOTES.md says exactly what counts as blocking, and how ties are settled.
+NOTES.md says exactly what counts as blocking, and how ties are settled. **Blocking isn't all the
+delay that less urgent jobs cause.** One that only sits in the spare half can make a job later
+without blocking it, so check a deadline against `visit(job).response_ticks()`.
 
 ## The demo
 `stet build demo/main.stet -o tmp/demo && tmp/demo` runs a small brain-signal recorder. A small
@@ -113,11 +115,12 @@ are in proved.stet.
   such job, with the right numbers. No job of a refused workload runs.
 - `Schedule.new` and `run` always end and never panic, unless your closure hangs or panics. `run`
   fails only with a refusal or your closure's failure. Reading a visit, a timeline, a job's blocking
-  or its result never panics, if the job exists.
+  or its result never panics, if the job exists. Nor do `total()` and `response_ticks()`.
 
 **Where the proofs stop**
 - They suppose that memory doesn't run out. Nothing refuses a workload whose results are too large
-  for the computer that's simulating it.
+  for the computer that's simulating it. The program then stops, unless the run is inside
+  `tasks.isolated`.
 - They rest on the claims of Stet's own library, such as those of its heap and its sort.
 - Stet proves `run` for each closure that it's given. Here that includes one that calls a port, which
   may write anything or fail, and so stands for yours.
@@ -126,12 +129,14 @@ are in proved.stet.
 - **The very end of the clock.** Past the bound above, a workload is accepted just when its real
   schedule ends by the last tick that an Int can count.
 - **The wording of refusals.**
+- **That a program in another project can say `must not panic`,** and still read a schedule.
 
 The tests also compare schedules and blocking with a plain kernel that steps through every tick
 (tests/model.tests). They compare results with each job run alone, for jobs of up to 256 KB.
 
 A caller's own mistakes are checked at run time. `visit`, `blocking` and `result` panic if there's no
-such job, and so does building a Machine, a Task or a Job with a number that's outside its type.
+such job, and so does building a Machine, a Task, a Job or a Blocking with numbers that are outside
+its type.
 
 ## Speed
 The kernel's work grows with the number of jobs and their bytes, and not with the number of ticks.

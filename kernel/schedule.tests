@@ -76,6 +76,12 @@ test "code that has been overwritten is loaded again" {
   expect code_use(jobs) == [(0, false), (1, false), (0, false), (1, false)]
 }
 
+test "two tasks with equal code each load it" {
+  twins = [tasks[slow], Task { ..tasks[slow], compute_ticks: 20 }]
+  schedule = Schedule.new(machine, twins, [job(0, 0, 0), job(1, 0, 100)])
+  expect schedule.visits.map(v => v.skipped_code) == [false, false]
+}
+
 test "an urgent job that finds both halves taken is blocked by both jobs" {
   jobs = [job(slow, 5, 0), job(slow, 5, 0), job(quick, 5, 0), job(quick, 0, 3)]
   expect outline(jobs)[2] == "job 3 in 0: 15-17 22-23 25-28"
@@ -94,6 +100,23 @@ test "a less urgent load can hold up an urgent job's results" {
 test "waiting for jobs that are at least as urgent isn't blocking" {
   jobs = [job(slow, 0, 0), job(slow, 1, 0), job(quick, 1, 3)]
   expect Schedule.new(machine, tasks, jobs).blocking(2).total() == 0
+}
+
+// This is the example in NOTES.md's open question about blocking.
+test "a less urgent job that only takes up a half can delay a job without blocking it" {
+  analyses = [
+    Task { code: [], output_size: 40, compute_ticks: 100 },
+    Task { code: [], output_size: 1, compute_ticks: 1 },
+    Task { code: [], output_size: 1, compute_ticks: 50 },
+  ]
+
+  samples = List.filled(40, u8(0))
+  urgent = [job(0, 0, 0), job(2, 0, 2, samples)]
+  expect Schedule.new(machine, analyses, urgent).visit(1).unload.end == 152
+
+  crowded = Schedule.new(machine, analyses, urgent + [job(1, 9, 1)])
+  expect crowded.visit(1).unload.end == 232
+  expect crowded.blocking(1).total() == 0
 }
 
 test "a schedule may end on the last tick that an Int can count, but not after it" {
