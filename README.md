@@ -86,7 +86,7 @@ are in proved.stet.
 - No load passes over a more urgent job that has been released. At most two less urgent jobs are in
   local memory between a job's release and its own load.
 - A code load is skipped exactly when the last job in that half was of the same task.
-- Ties are settled as NOTES.md says, and so is which half each job gets.
+- Ties are settled as NOTES.md says, and so is whether a job follows the last one into its half.
 - A job's `response_ticks()` run from its release to the end of its unload.
 
 **Nothing idles needlessly**
@@ -128,7 +128,7 @@ are in proved.stet.
 ## What's only tested
 - **The very end of the clock.** Past the bound above, a workload is accepted just when its real
   schedule ends by the last tick that an Int can count.
-- **The wording of refusals.**
+- **That the first job gets half 0,** and the wording of refusals.
 - **That a program in another project can say `must not panic`,** and still read a schedule.
 
 The tests also compare schedules and blocking with a plain kernel that steps through every tick

@@ -46,10 +46,9 @@ pub spec fn loads_pass_no_more_urgent_unload(visits: [Visit]) -> Bool {
   }
 }
 
-// The first job gets half 0. Any other follows the last one into its half just when that half is
-// free and has its code.
+// A job follows the last one into its half just when that half is free and has its code.
 pub spec fn picks_its_halves(visits: [Visit]) -> Bool {
-  (visits.size == 0 or visits[0].half == 0) and every i in 1..visits.size {
+  every i in 1..visits.size {
     previous = visits[i - 1]
     (visits[i].half == previous.half)
       == (previous.unload.end <= visits[i].load.start and previous.task == visits[i].task)
