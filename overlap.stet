@@ -20,6 +20,7 @@ pub type Task = workload.Task
 pub type Job = workload.Job
 pub type Refusal = workload.Refusal
 pub type UnknownTask = workload.UnknownTask
+pub type BadSource = workload.BadSource
 pub type TooLarge = workload.TooLarge
 
 // The timing. `Schedule.new` works it out without running any job.

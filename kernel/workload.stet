@@ -21,17 +21,25 @@ pub data Job {
   priority: Int,  // A smaller number is more urgent.
   release: Ticks,
   input: [u8],
+  sources: List<Size> = [],  // The positions of earlier jobs, whose results follow `input`.
 }
 
 // Why a workload can't run. Each `job` is a position in the list of jobs.
-pub type Refusal = unknown_task(UnknownTask) | too_large(TooLarge) | clock_overflow
+pub type Refusal =
+  | unknown_task(UnknownTask)
+  | too_large(TooLarge)
+  | clock_overflow
+  | bad_source(BadSource)
+
 pub data UnknownTask { job: Size, task: Size }
+pub data BadSource { job: Size, source: Size }
 pub data TooLarge { job: Size, needed: Int, half_size: Size }
 
 pub Refusal is Shown {
   fn text(self) -> Text {
     match self {
       :unknown_task(e) => "job {e.job} names task {e.task}, which doesn't exist"
+      :bad_source(e) => "job {e.job} names source {e.source}, which isn't an earlier job"
       :too_large(e) => "job {e.job} needs {e.needed} bytes, but a half holds {e.half_size}"
       :clock_overflow => "the schedule would end after the last tick that an Int can count"
     }
@@ -48,6 +56,10 @@ pub fn check_jobs(machine: Machine, tasks: [Task], jobs: [Job]) fails Refusal {
 
   for number, job in jobs {
     task = tasks.get(job.task) else fail :unknown_task(UnknownTask { job: number, task: job.task })
+    if job.sources.first_where(source => source >= number) is some(source) {
+      fail :bad_source(BadSource { job: number, source })
+    }
+
     needed = footprint(task, job)
     if needed > machine.half_size {
       fail :too_large(TooLarge { job: number, needed, half_size: machine.half_size })

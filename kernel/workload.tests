@@ -1,7 +1,9 @@
 const machine = Machine { half_size: 8, bytes_per_tick: 4, setup_ticks: 2 }
 const tasks: List<Task> = [Task { code: [1, 2, 3], output_size: 2, compute_ticks: 1 }]
 
-fn job(task: Size, input: [u8]) -> Job { Job { task, priority: 0, release: 0, input } }
+fn job(task: Size, input: [u8], sources: [Size] = []) -> Job {
+  Job { task, priority: 0, release: 0, input, sources }
+}
 
 test "a copy takes its setup, and then whole ticks for its bytes" {
   expect [0, 1, 4, 5].map(bytes => machine.copy_ticks(bytes)) == [2, 3, 3, 4]
@@ -31,9 +33,26 @@ test "a job has to name a task that exists" {
   })
 }
 
+test "a source has to be an earlier job, whatever its release" {
+  late = Job { ..job(0, ""), release: 100 }
+  expect check_jobs(machine, tasks, [late, job(0, "", [0])]) succeeds
+
+  source = each(1, 2, 3, 1 << 56)
+  jobs = [late, job(0, "", [0, source, 9]), late]
+  expect check_jobs(machine, tasks, jobs) fails :bad_source(BadSource { job: 1, source })
+}
+
+test "the first faulty job is refused: for its task, then its sources, then its size" {
+  expect check_jobs(machine, tasks, [job(1, "too large", [0])]) fails :unknown_task(_)
+  expect check_jobs(machine, tasks, [job(0, "too large", [0]), job(1, "")]) fails :bad_source(_)
+  expect check_jobs(machine, tasks, [job(0, "too large"), job(1, "", [1])]) fails :too_large(_)
+}
+
 test "a refusal says which job is at fault" {
   expect "{Refusal.unknown_task(UnknownTask { job: 3, task: 7 })}"
     == "job 3 names task 7, which doesn't exist"
+  expect "{Refusal.bad_source(BadSource { job: 1, source: 4 })}"
+    == "job 1 names source 4, which isn't an earlier job"
   expect "{Refusal.too_large(TooLarge { job: 1, needed: 9, half_size: 8 })}"
     == "job 1 needs 9 bytes, but a half holds 8"
   expect "{Refusal.clock_overflow}"

@@ -6,10 +6,21 @@ pub spec fn bytes_of(task: Task, job: Job) -> Int {
   task.code.size + job.input.size + task.output_size
 }
 
-pub spec fn all_fit(machine: Machine, tasks: [Task], jobs: [Job]) -> Bool {
-  every job in jobs {
-    tasks.get(job.task) is some(task) and bytes_of(task, job) <= machine.half_size
+pub spec fn reads_earlier_jobs(job: Job, number: Int) -> Bool {
+  every source in job.sources { source < number }
+}
+
+// Whether nothing is wrong with any of the first `count` jobs.
+pub spec fn fit_up_to(machine: Machine, tasks: [Task], jobs: [Job], count: Int) -> Bool {
+  count <= jobs.size and every number in 0..count {
+    tasks.get(jobs[number].task) is some(task)
+      and reads_earlier_jobs(jobs[number], number)
+      and bytes_of(task, jobs[number]) <= machine.half_size
   }
+}
+
+pub spec fn all_fit(machine: Machine, tasks: [Task], jobs: [Job]) -> Bool {
+  fit_up_to(machine, tasks, jobs, jobs.size)
 }
 
 // The ticks that a job would take if it ran alone, and had to load its code.
@@ -40,11 +51,18 @@ pub spec fn has_time_for(machine: Machine, tasks: [Task], jobs: [Job]) -> Bool {
 pub spec fn justifies(refusal: Refusal, machine: Machine, tasks: [Task], jobs: [Job]) -> Bool {
   match refusal {
     :unknown_task(e) => jobs.get(e.job) is some(job)
-      and all_fit(machine, tasks, jobs[..e.job])
+      and fit_up_to(machine, tasks, jobs, e.job)
       and e.task == job.task >= tasks.size
+    :bad_source(e) => jobs.get(e.job) is some(job)
+      and fit_up_to(machine, tasks, jobs, e.job)
+      and job.task < tasks.size
+      and any i, source in job.sources {
+        e.source == source >= e.job and every k in 0..i { job.sources[k] < e.job }
+      }
     :too_large(e) => jobs.get(e.job) is some(job)
-      and all_fit(machine, tasks, jobs[..e.job])
+      and fit_up_to(machine, tasks, jobs, e.job)
       and tasks.get(job.task) is some(task)
+      and reads_earlier_jobs(job, e.job)
       and e.needed == bytes_of(task, job) > machine.half_size == e.half_size
     :clock_overflow => all_fit(machine, tasks, jobs) and not has_time_for(machine, tasks, jobs)
   }
