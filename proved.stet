@@ -45,9 +45,9 @@ pub proof fn the_timelines_show_every_phase(schedule: Schedule, position: Size) 
     or shows(copies[2 * position + 2], visit, :unload, visit.unload)
 }
 
-// Whether an earlier job is less urgent, and still in local memory when a later one is released.
+// Whether an earlier job is less urgent, and still in local memory when a later one is ready.
 spec fn is_in_the_way(earlier: Visit, later: Visit) -> Bool {
-  earlier.priority > later.priority and earlier.unload.end > later.release
+  earlier.priority > later.priority and earlier.unload.end > later.ready
 }
 
 // Any two that are in a job's way ran one right after the other, so there can't be a third.
@@ -93,7 +93,7 @@ pub proof fn the_copy_engine_never_idles_while_results_wait(
   claim rules.engine_is_busy(visits, tick)
 }
 
-pub proof fn a_released_job_only_waits_for_a_copy_or_a_half(
+pub proof fn a_ready_job_only_waits_for_a_copy_or_a_half(
   schedule: Schedule,
   position: Size,
   tick: Int,
@@ -101,7 +101,7 @@ pub proof fn a_released_job_only_waits_for_a_copy_or_a_half(
   spec visits = schedule.visits
 
   require position < visits.size
-  require visits[position].release <= tick < visits[position].load.start
+  require visits[position].ready <= tick < visits[position].load.start
 
   claim rules.engine_is_busy(visits, tick) or rules.both_halves_are_full(visits, tick)
 
@@ -109,21 +109,21 @@ pub proof fn a_released_job_only_waits_for_a_copy_or_a_half(
 }
 
 // The next load doesn't wait for a job to finish computing. It starts as soon as that job is
-// loaded, the other half is free, and any job has been released.
+// loaded, the other half is free, and any job is ready.
 pub proof fn one_loads_while_another_runs(schedule: Schedule, running: Size, waiting: Size) {
   spec visits = schedule.visits
 
   require running < waiting < visits.size
 
   spec other_half_free = if running == 0 { 0 } else { visits[running - 1].unload.end }
-  spec earliest = max(max(visits[running].load.end, other_half_free), visits[waiting].release)
+  spec earliest = max(max(visits[running].load.end, other_half_free), visits[waiting].ready)
 
   claim if earliest < visits[running].compute.end { visits[running + 1].load.start <= earliest }
 }
 
-// All the ticks of a job's response that it didn't spend loading, computing or unloading.
+// All the ticks after a job was ready that it didn't spend loading, computing or unloading.
 spec fn ticks_waited(visit: Visit) -> Int {
-  (visit.load.start - visit.release)
+  (visit.load.start - visit.ready)
     + (visit.compute.start - visit.load.end)
     + (visit.unload.start - visit.compute.end)
 }
@@ -134,7 +134,11 @@ pub proof fn a_response_is_all_waiting_and_working(schedule: Schedule, job: Size
   spec visit = schedule.visit(job)
 
   claim visit.response_ticks()
-    == ticks_waited(visit) + visit.load.ticks() + visit.compute.ticks() + visit.unload.ticks()
+    == (visit.ready - visit.release)
+      + ticks_waited(visit)
+      + visit.load.ticks()
+      + visit.compute.ticks()
+      + visit.unload.ticks()
   claim visit.release + visit.response_ticks() == visit.unload.end
 }
 
@@ -166,7 +170,7 @@ pub proof fn blocking_is_never_hidden(schedule: Schedule, position: Size) {
   claim schedule.blocking(visit.job).total() == ticks_waited(visit)
 
   prove schedule.visit(visit.job) == visit
-  prove every tick in visit.release..visit.load.start {
+  prove every tick in visit.ready..visit.load.start {
     rules.copy_is_blocked(visits, visit.priority, tick)
   } by {
     rules.why_a_load_waits(visits, position, position, tick)

@@ -25,7 +25,7 @@ internal fn suffered_by(visits: [Visit], position: Size) -> Blocking {
 
   spec own = visits[position]
 
-  claim result.before_load == rules.copy_blocking(visits, own.priority, own.release, own.load.start)
+  claim result.before_load == rules.copy_blocking(visits, own.priority, own.ready, own.load.start)
   claim result.before_compute
       == rules.compute_blocking(visits, own.priority, own.load.end, own.compute.start) by {
     count_before_compute(visits, position, own.compute.start)
@@ -54,21 +54,22 @@ internal fn suffered_by(visits: [Visit], position: Size) -> Blocking {
 }
 
 // No less urgent job starts to load while this one waits. So only the last two that started before
-// its release can block it, however long it waits.
+// it was ready can block it, however long it waits.
 fn before_load(visits: [Visit], position: Size) -> Int {
   proved require position < visits.size and is_planned(visits)
 
   spec own = visits[position]
 
-  claim result == rules.copy_blocking(visits, own.priority, own.release, own.load.start) by {
+  claim result == rules.copy_blocking(visits, own.priority, own.ready, own.load.start) by {
     count_before_load(visits, position, own.load.start)
   }
 
   visit = visits[position]
-  wait = Span { start: visit.release, end: visit.load.start }
+  wait = Span { start: visit.ready, end: visit.load.start }
+  begun = loads_before_ready(visits, visit)
   var ticks = 0
-  for resident in max(visit.loads_before_release - 2, 0)..visit.loads_before_release {
-    spec first = visit.loads_before_release - 2
+  for resident in max(begun - 2, 0)..begun {
+    spec first = begun - 2
 
     invariant ticks
       == (if first < resident { ticks_held(visits, first, position, wait.end) } else { 0 })
@@ -81,6 +82,12 @@ fn before_load(visits: [Visit], position: Size) -> Int {
   }
 
   ticks
+}
+
+// How many loads started before a job was ready. It only takes a search if a source was late.
+fn loads_before_ready(visits: [Visit], visit: Visit) -> Size {
+  if visit.ready == visit.release { return visit.loads_before_release }
+  visits.partition_point(other => other.load.start < visit.ready)
 }
 
 // A span that ends before it starts shares nothing.

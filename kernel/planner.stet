@@ -3,6 +3,8 @@
 // Jobs compute and unload in the order that they load, so the planner needs no clock or event
 // loop. It places one whole job at a time, with its unload as early as possible. The only thing
 // that a later job can change is to push that unload back, by getting to the copy engine first.
+// So a job's readers are only let into the queue once the next job has been chosen, or can't be
+// chosen in time to do that.
 
 import ./horizon
 import ./ready_queue { Offer, ReadyQueue }
@@ -64,7 +66,7 @@ pub fn plan(machine: Machine, tasks: [Task], jobs: [Job]) -> List<Visit> fails R
 
   var planner = Planner {}, queue = ReadyQueue.new(jobs)
   planner.visits.reserve(jobs.size)
-  while queue.offer(planner.engine_free) is some(first_offer) {
+  while planner.visits.size < jobs.size {
     // The rules hold for the visits so far, and none has passed over a job that's still queued.
     invariant planner.is_valid() and identical(queue.jobs, jobs)
     invariant queue.accepted == planner.visits.map(visit => visit.job)
@@ -90,7 +92,7 @@ pub fn plan(machine: Machine, tasks: [Task], jobs: [Job]) -> List<Visit> fails R
     invariant rules.picks_its_halves(planner.visits)
     invariant every number, job in jobs {
       queue.accepted.has(number) or every i, visit in planner.visits {
-        rules.wins_a_tie(visit, number, job.priority, job.release)
+        rules.wins_a_tie(visit, number, job.priority, job.release, job.release)
           and rules.unload_may_pass(planner.visits, i, job.priority, job.release)
       }
     }
@@ -107,11 +109,8 @@ pub fn plan(machine: Machine, tasks: [Task], jobs: [Job]) -> List<Visit> fails R
 
     decreases left
 
-    var offer = first_offer
-    if planner.visits.last() is some(last) and unloads_first(last, jobs[offer.job], offer.at) {
-      // A more urgent job may be released during the unload, so the choice is made again.
-      offer = queue.offer(last.unload.end) else panic("an offer stands until it's accepted")
-    }
+    offer = planner.choose(edit queue)
+    ready = queue.held.ready_at(offer.job) else panic("a job that's held isn't offered")
 
     // So if this job runs out of ticks, the workload was too long.
     prove offer.at <= horizon.of(queue.accepted, machine, tasks, jobs)
@@ -121,10 +120,33 @@ pub fn plan(machine: Machine, tasks: [Task], jobs: [Job]) -> List<Visit> fails R
     spec limit = horizon.of(queue.accepted, machine, tasks, jobs)
     prove max(planner.end(), offer.at) + rules.ticks_of(machine, tasks[job.task], job) <= limit
     prove if rules.has_time_for(machine, tasks, jobs) { limit <= Int.max_value() }
-    planner.place(machine, tasks[job.task], job, offer)
+    planner.place(machine, tasks[job.task], job, offer, ready)
+
+    // If that load went ahead of an unload, the unload's time is now settled too.
+    if planner.visits.get(planner.visits.size - 2) is some(previous)
+        and offer.at < previous.unload.start {
+      queue.record_unload(previous.job, previous.unload.end)
+    }
   }
 
   take planner.visits
+}
+
+// Chooses the next job to load. If the last job's unload goes first, the queue is told of it.
+fn Planner.choose(self, edit queue: ReadyQueue) -> Offer {
+  var earliest = @engine_free
+  if @visits.last() is some(last) {
+    if queue.offer(earliest, last.unload.start) is some(offer)
+        and not unloads_first(last, queue.jobs[offer.job], offer.at) {
+      return offer
+    }
+
+    // A more urgent job may be ready by the end of the unload, so the choice is made again.
+    queue.record_unload(last.job, last.unload.end)
+    earliest = last.unload.end
+  }
+
+  queue.offer(earliest) else panic("the first job that's left has no source to wait for")
 }
 
 // Whether the last job's unload gets the copy engine before a load that could start at `at`. If
@@ -135,8 +157,9 @@ fn unloads_first(last: Visit, next: Job, at: Ticks) -> Bool {
 }
 
 // Starts a job's load at the time of its offer.
-fn Planner.place(edit self, machine: Machine, task: Task, job: Job, offer: Offer) fails Refusal {
-  proved require @is_valid() and offer.at >= @engine_free and offer.at >= job.release
+fn Planner.place(edit self, machine: Machine, task: Task, job: Job, offer: Offer, ready: Ticks)
+    fails Refusal {
+  proved require @is_valid() and offer.at >= @engine_free and offer.at >= ready >= job.release
   proved require rules.bytes_of(task, job) <= machine.half_size
   proved require if @visits.last() is some(last) {
     not last.unload.start < offer.at < last.unload.end
@@ -174,6 +197,7 @@ fn Planner.place(edit self, machine: Machine, task: Task, job: Job, offer: Offer
   claim if succeeds and @visits.last() is some(added) {
     (added.job, added.load.start) == (offer.job, offer.at)
       and (added.task, added.priority, added.release) == (job.task, job.priority, job.release)
+      and added.ready == ready
       and added.loads_before_release == offer.loads_before_release
       and rules.takes_its_time(added, machine, task, job)
   }
@@ -202,6 +226,7 @@ fn Planner.place(edit self, machine: Machine, task: Task, job: Job, offer: Offer
     priority: job.priority,
     release: job.release,
     loads_before_release: offer.loads_before_release,
+    ready,
     half,
     skipped_code,
     load,

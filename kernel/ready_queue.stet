@@ -1,5 +1,6 @@
-// Holds the jobs that haven't been loaded, and offers the most urgent one that has been released.
+// Holds the jobs that haven't been loaded, and offers the most urgent one that's ready.
 
+import ./held_jobs { HeldJobs }
 import ./workload { Job, Ticks }
 
 // The job that should be loaded next, and the earliest tick at which that can start.
@@ -13,9 +14,11 @@ type Arrival { job: Size, loads_before_release: Size = 0 }
 
 pub type ReadyQueue {
   pub readonly jobs: [Job],
-  arrivals: List<Arrival>,  // In order of release.
-  released: Size = 0,       // How many of those have been released by `now`.
-  waiting: Heap<Waiting> = Heap(),
+  arrivals: List<Arrival>,          // In order of release.
+  released: Size = 0,               // How many of those have been released by `now`.
+  pub readonly held: HeldJobs,      // The released jobs that are waiting for a source.
+  waiting: Heap<Waiting> = Heap(),  // The ready ones.
+  loads: Size = 0,                  // How many have been accepted.
   pub readonly now: Ticks = 0,
   pub readonly accepted: ProofOnly<List<Size>> = proof_only([]),
   pub readonly accepted_at: ProofOnly<List<Ticks>> = proof_only([]),
@@ -66,12 +69,12 @@ pub fn ReadyQueue.new(jobs: [Job]) -> ReadyQueue {
     arrivals.sort_by_int(arrival => jobs[arrival.job].release)
   }
 
-  ReadyQueue { jobs, arrivals }
+  ReadyQueue { jobs, arrivals, held: HeldJobs.new(jobs) }
 }
 
-// Moves time on to `earliest`, or further if no job has been released by then, and returns the most
-// urgent released job without removing it. Returns none once every job has been removed.
-pub fn ReadyQueue.offer(edit self, earliest: Ticks) -> Offer? {
+// Moves time on to `earliest`, or further if no job is ready by then, and returns the most urgent
+// ready job without removing it. Returns none if no job is ready by `latest`.
+pub fn ReadyQueue.offer(edit self, earliest: Ticks, latest: Ticks = Int.max_value()) -> Offer? {
   claim identical(@jobs, old @jobs) and identical(@accepted, old @accepted)
   claim identical(@accepted_at, old @accepted_at)
   claim if result is some(offer) {
@@ -110,15 +113,16 @@ pub fn ReadyQueue.offer(edit self, earliest: Ticks) -> Offer? {
   }
 
   @now = max(@now, earliest)
-  if @waiting.is_empty() {
-    @now = max(@now, @jobs[(try @arrivals.get(@released)).job].release)
-  }
-
   while @released < @arrivals.size {
-    job = @jobs[@arrivals[@released].job]
-    if job.release > @now { break }
-    @arrivals[@released].loads_before_release = @released - @waiting.size
-    @waiting.push(Waiting { priority: job.priority, arrival: @released }, goes_before)
+    number = @arrivals[@released].job
+    job = @jobs[number]
+    if job.release > @now and (job.release > latest or not @waiting.is_empty()) { break }
+    @now = max(@now, job.release)
+    @arrivals[@released].loads_before_release = @loads
+    if not @held.hold(number, @released) {
+      @waiting.push(Waiting { priority: job.priority, arrival: @released }, goes_before)
+    }
+
     @released += 1
   }
 
@@ -135,7 +139,19 @@ pub fn ReadyQueue.accept(edit self) {
 
   @accepted = proof_only(@accepted + [@offered()])
   @accepted_at = proof_only(@accepted_at + [@now])
+  @loads += 1
   @waiting.pop(goes_before)
+}
+
+// Records when a job's unload ends, which lets its readers be offered. So the next offer mustn't be
+// for an earlier tick.
+pub fn ReadyQueue.record_unload(edit self, job: Size, end: Ticks) {
+  for arrival in @held.record_unload(job, end) {
+    @waiting.push(
+      Waiting { priority: @jobs[@arrivals[arrival].job].priority, arrival },
+      goes_before,
+    )
+  }
 }
 
 // Whether `count` is how many of these moments are before `release`. Those are the first ones.

@@ -46,3 +46,14 @@ test "an offer says how many jobs had been accepted before its job's release" {
 
   expect counts == [(0, 0), (1, 0), (3, 2), (2, 1)]
 }
+
+test "a reader isn't offered until its source's unload is known, and time waits for that" {
+  jobs = [job(5, 0), Job { ..job(0, 0), sources: [0] }, job(5, 100)]
+  var queue = ReadyQueue.new(jobs)
+  expect queue.offer(0)?.job == 0
+  queue.accept()
+  expect queue.offer(2, 16) is none
+
+  queue.record_unload(0, 20)
+  expect queue.offer(20) == Offer { job: 1, at: 20, loads_before_release: 0 }
+}

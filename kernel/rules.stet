@@ -7,9 +7,9 @@ import ./workload { Job, Machine, Refusal, Task }
 
 pub spec fn are_apart(a: Span, b: Span) -> Bool { a.end <= b.start or b.end <= a.start }
 
-// A job is released, then loads, then computes, then unloads.
+// A job is released, then becomes ready, then loads, then computes, then unloads.
 pub spec fn keeps_its_order(visit: Visit) -> Bool {
-  visit.release <= visit.load.start < visit.load.end <= visit.compute.start
+  visit.release <= visit.ready <= visit.load.start < visit.load.end <= visit.compute.start
     and visit.compute.start < visit.compute.end <= visit.unload.start < visit.unload.end
 }
 
@@ -47,14 +47,36 @@ pub spec fn runs_each_once(visits: [Visit], jobs: [Job]) -> Bool {
   }
 }
 
+// Whether the visit at this position was ready at the later of its release and the end of its
+// sources' last unload. Each of those is an earlier visit.
+pub spec fn is_ready_after(visits: [Visit], position: Int, sources: [Size]) -> Bool {
+  require 0 <= position < visits.size
+
+  visit = visits[position]
+  (every source in sources {
+    any i in 0..position {
+      visits[i].job == source and visits[i].unload.end <= visit.ready
+    }
+  })
+    and (visit.ready == visit.release or any i in 0..position {
+      sources.has(visits[i].job) and visits[i].unload.end == visit.ready
+    })
+}
+
+pub spec fn all_wait_for_their_sources(visits: [Visit], jobs: [Job]) -> Bool {
+  every position, visit in visits {
+    visit.job < jobs.size and is_ready_after(visits, position, jobs[visit.job].sources)
+  }
+}
+
 // Whether a load was right to go ahead of a job that was still to be loaded.
-pub spec fn may_pass(visit: Visit, priority: Int, release: Int) -> Bool {
-  release > visit.load.start or priority >= visit.priority
+pub spec fn may_pass(visit: Visit, priority: Int, ready: Int) -> Bool {
+  ready > visit.load.start or priority >= visit.priority
 }
 
 pub spec fn loads_most_urgent_first(visits: [Visit]) -> Bool {
   every j in 0..visits.size {
-    every i in 0..j { may_pass(visits[i], visits[j].priority, visits[j].release) }
+    every i in 0..j { may_pass(visits[i], visits[j].priority, visits[j].ready) }
   }
 }
 

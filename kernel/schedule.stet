@@ -65,8 +65,7 @@ pub fn Schedule.blocking(self, job: Size) -> Blocking {
   spec own = @visit(job)
 
   claim never panics
-  claim result.before_load
-    == rules.copy_blocking(@visits, own.priority, own.release, own.load.start)
+  claim result.before_load == rules.copy_blocking(@visits, own.priority, own.ready, own.load.start)
   claim result.before_compute
     == rules.compute_blocking(@visits, own.priority, own.load.end, own.compute.start)
   claim result.before_unload

@@ -16,6 +16,7 @@ pub data Visit {
   priority: Int,
   release: Ticks,
   loads_before_release: Size,  // How many visits had begun before that tick.
+  ready: Ticks,                // The later of the release and the end of its sources' last unload.
   half: Half,
   skipped_code: Bool,  // The half already held the code, so only the input was loaded.
   load: Span,

@@ -1,7 +1,7 @@
 import overlap { Job, Machine, Schedule, Span, Task }
 import random
 import ./model
-import ./workloads { Workload, for_workloads, with_large_jobs }
+import ./workloads { Workload, for_workloads, random_sources, with_large_jobs }
 
 fn pair(span: Span) -> (Int, Int) { (span.start, span.end) }
 
@@ -12,6 +12,7 @@ fn check_against_model(work: Workload) {
     visit = schedule.visit(job)
     expect (visit.job, visit.half, visit.skipped_code)
       == (job, expected.half, expected.skipped_code)
+    expect expected.ready == Int(visit.ready)
     expect pair(visit.load) == expected.load
     expect pair(visit.compute) == expected.compute
     expect pair(visit.unload) == expected.unload
@@ -44,4 +45,15 @@ test "so do hundreds of jobs, in a queue that's deep or nearly empty" {
 
   machine = Machine { half_size: 6, bytes_per_tick: 1 }
   check_against_model(Workload { machine, tasks, jobs })
+
+  var chained = List<Job>()
+  for number, job in jobs {
+    chained.push(Job { ..job, sources: random_sources(edit rng, number) })
+  }
+
+  check_against_model(Workload {
+    machine: Machine { ..machine, half_size: 12 },
+    tasks,
+    jobs: chained,
+  })
 }

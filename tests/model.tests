@@ -9,6 +9,7 @@ pub type Stage = unloaded | loading | loaded | computing | computed | unloading 
 // last.
 pub data Progress {
   stage: Stage = :unloaded,
+  ready: Int? = none,
   half: Int = 0,
   skipped_code: Bool = false,
   load: (Int, Int) = (0, 0),
@@ -32,6 +33,7 @@ pub fn simulate_ticks(machine: Machine, tasks: [Task], jobs: [Job]) -> List<Prog
   var model = Model { machine, tasks, jobs, progress: List.filled(jobs.size, Progress {}) }
   while model.progress.any(job => job.stage != :done) {
     model.finish_phases()
+    model.note_ready_jobs()
     model.start_processor()
     model.start_engine()
     model.count_blocking()
@@ -50,6 +52,13 @@ fn Model.finish_phases(edit self) {
     if job.stage == :loading and job.load.1 == @now { job.stage = :loaded }
     if job.stage == :computing and job.compute.1 == @now { job.stage = :computed }
     if job.stage == :unloading and job.unload.1 == @now { job.stage = :done }
+  }
+}
+
+fn Model.note_ready_jobs(edit self) {
+  for number, job in @jobs {
+    is_ready = job.release <= @now and job.sources.all(source => @progress[source].stage == :done)
+    if is_ready and @progress[number].ready is none { @progress[number].ready = @now }
   }
 }
 
@@ -79,7 +88,7 @@ fn Model.start_engine(edit self) {
 fn Model.most_urgent(self) -> Int? {
   List
     .filled_by(@jobs.size, number => number)
-    .filter(number => @progress[number].stage == :unloaded and @jobs[number].release <= @now)
+    .filter(number => @progress[number].stage == :unloaded and @progress[number].ready is not none)
     .map(number => (@jobs[number].priority, Int(@jobs[number].release), number))
     .min()
     .map(best => best.2)
@@ -117,7 +126,7 @@ fn Model.copy_of(self, bytes: Int) -> (Int, Int) {
 fn Model.count_blocking(edit self) {
   for number, job in @jobs {
     (phase, holder) = match @progress[number].stage {
-      :unloaded if job.release <= @now => (0, @copying() else @job_in(:computing))
+      :unloaded if @progress[number].ready is not none => (0, @copying() else @job_in(:computing))
       :loaded => (1, @job_in(:computing))
       :computed => (2, @copying())
       else => continue

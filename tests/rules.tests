@@ -1,13 +1,21 @@
 // Checks the rules in NOTES.md on the timelines that a caller gets, with no model to compare with.
 
 import overlap { Activity, Phase, Schedule }
-import ./workloads { for_workloads }
+import ./workloads { Workload, for_workloads }
 
 // The one entry that a job has for this phase.
 fn only(timeline: [Activity], job: Int, phase: Phase) -> Activity {
   [entry] = timeline.filter(entry => entry.job == job and entry.phase == phase)
     else panic("job {job} doesn't {phase} exactly once")
   entry
+}
+
+// When a job has been released, and the timeline shows that all its sources have been unloaded.
+fn ready_at(work: Workload, copies: [Activity], number: Int) -> Int {
+  job = work.jobs[number]
+  var ready = job.release
+  for source in job.sources { ready = max(ready, only(copies, source, :unload).span.end) }
+  ready
 }
 
 test "every job loads, then computes, then unloads, once each and in one half" (seed: u32) {
@@ -20,11 +28,12 @@ test "every job loads, then computes, then unloads, once each and in one half" (
       load = only(copies, number, :load)
       compute = only(runs, number, :compute)
       unload = only(copies, number, :unload)
-      expect job.release <= load.span.start
+      expect job.release <= ready_at(work, copies, number) <= load.span.start
       expect load.span.end <= compute.span.start and compute.span.end <= unload.span.start
       expect load.half == compute.half and compute.half == unload.half
 
       visit = schedule.visit(number)
+      expect visit.ready == ready_at(work, copies, number)
       expect (load.span, compute.span, unload.span) == (visit.load, visit.compute, visit.unload)
     }
   })
@@ -60,26 +69,28 @@ test "a half's results go out before anything else comes in" (seed: u32) {
   })
 }
 
-test "no load passes over a more urgent job that has been released" (seed: u32) {
+test "no load passes over a more urgent job that's ready" (seed: u32) {
   for_workloads(seed, work => {
     copies = Schedule.new(work.machine, work.tasks, work.jobs).copy_timeline()
     loads = copies.filter(transfer => transfer.phase == :load)
     for i, load in loads {
-      for later in loads[i + 1..].map(other => work.jobs[other.job]) {
-        expect later.release > load.span.start or later.priority >= work.jobs[load.job].priority
+      for later in loads[i + 1..] {
+        expect ready_at(work, copies, later.job) > load.span.start
+          or work.jobs[later.job].priority >= work.jobs[load.job].priority
       }
     }
   })
 }
 
-test "at most two less urgent jobs compute between a job's release and its turn" (seed: u32) {
+test "at most two less urgent jobs compute while a ready job waits for its turn" (seed: u32) {
   for_workloads(seed, work => {
     schedule = Schedule.new(work.machine, work.tasks, work.jobs)
     runs = schedule.processor_timeline()
     for i, run in runs {
       job = work.jobs[run.job]
+      ready = ready_at(work, schedule.copy_timeline(), run.job)
       blockers = runs[..i].count(earlier => {
-        earlier.span.end > job.release and work.jobs[earlier.job].priority > job.priority
+        earlier.span.end > ready and work.jobs[earlier.job].priority > job.priority
       })
 
       expect blockers <= 2
@@ -92,7 +103,7 @@ test "all of the most urgent job's waiting is blocking, and none of the least's"
     schedule = Schedule.new(work.machine, work.tasks, work.jobs)
     for visit in schedule.visits {
       working = visit.load.ticks() + visit.compute.ticks() + visit.unload.ticks()
-      waiting = visit.response_ticks() - working
+      waiting = visit.response_ticks() - (visit.ready - visit.release) - working
       blocked = schedule.blocking(visit.job).total()
       expect 0 <= blocked <= waiting
 

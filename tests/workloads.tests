@@ -39,10 +39,32 @@ pub fn random_workload(edit rng: random.Rng) -> Workload {
   Workload { machine, tasks, jobs }
 }
 
-// Gives `check` a batch of workloads.
+// Up to three of the jobs before this one, near or far, and perhaps the same one twice.
+pub fn random_sources(edit rng: random.Rng, number: Size) -> List<Size> {
+  if number == 0 { return [] }
+  reach = 1 + rng.below(number)
+  List.filled_by(rng.below(4), _ => number - 1 - rng.below(reach))
+}
+
+// Makes some or all of the jobs read others. The half grows to hold three of the largest output.
+fn chained(edit rng: random.Rng, take work: Workload) -> Workload {
+  one_in = 1 + rng.below(3)
+  for number, edit job in work.jobs {
+    if rng.below(one_in) == 0 { job.sources = random_sources(edit rng, number) }
+  }
+
+  work.machine.half_size += 3 * (work.tasks.map(task => task.output_size).max() else 0)
+  work
+}
+
+// Gives `check` a batch of workloads, each without sources and then with them.
 pub fn for_workloads<E>(seed: u32, check: fn(Workload) fails E) fails E {
   var rng = random.new(seed)
-  for _ in 0..20 { check(random_workload(edit rng)) }
+  for _ in 0..20 {
+    work = random_workload(edit rng)
+    check(work)
+    check(chained(edit rng, work))
+  }
 }
 
 // A size at or beside a power of two, which is where a copy in words or blocks would slip.
@@ -72,5 +94,7 @@ pub fn with_large_jobs<E>(seed: u32, max_bits: Int, check: fn(Workload) fails E)
     bytes_per_tick: 1 + (1 << max_bits) / (1 + rng.below(8)),
   }
 
-  check(Workload { machine, tasks, jobs })
+  work = Workload { machine, tasks, jobs }
+  check(work)
+  check(chained(edit rng, work))
 }

@@ -10,6 +10,11 @@ spec fn is_planned(visits: [Visit]) -> Bool {
     and rules.counts_loads_before_release(visits)
 }
 
+// How many loads started before this tick.
+spec fn loads_before(visits: [Visit], tick: Int) -> Int {
+  visits.find_where(visit => visit.load.start >= tick) else visits.size
+}
+
 // Whether there's a visit at `other`, and it's less urgent than the one at `position`.
 spec fn is_less_urgent(visits: [Visit], other: Int, position: Int) -> Bool {
   0 <= other < visits.size
@@ -32,20 +37,20 @@ spec fn holds_up_loads(visits: [Visit], resident: Int, tick: Int) -> Bool {
 spec fn ticks_held(visits: [Visit], resident: Int, position: Int, until: Int) -> Int {
   if not is_less_urgent(visits, resident, position) or resident + 1 == visits.size { return 0 }
   holder = visits[resident]
-  from = visits[position].release
+  from = visits[position].ready
   ticks_within(from, until, holder.load.start, holder.load.end)
     + ticks_within(from, until, visits[resident + 1].load.end, holder.compute.end)
     + ticks_within(from, until, holder.unload.start, holder.unload.end)
 }
 
-// Only the last two jobs that started to load before its release can block a job's load.
+// Only the last two jobs that started to load before a job was ready can block its load.
 proof fn who_blocks_a_load(visits: [Visit], position: Int, tick: Int) {
   require is_planned(visits) and 0 <= position < visits.size
 
   spec own = visits[position]
-  spec first = own.loads_before_release - 2
+  spec first = loads_before(visits, own.ready) - 2
 
-  require own.release <= tick < own.load.start
+  require own.ready <= tick < own.load.start
 
   claim Int(rules.copy_is_blocked(visits, own.priority, tick))
     == Int(is_less_urgent(visits, first, position) and holds_up_loads(visits, first, tick))
@@ -54,9 +59,9 @@ proof fn who_blocks_a_load(visits: [Visit], position: Int, tick: Int) {
   rules.why_a_load_waits(visits, position, position, tick)
   prove any i in 0..position { holds_up_loads(visits, i, tick) }
 
-  // The jobs before those two had left by the release. The jobs after them started to load while
-  // this one was waiting, so they're at least as urgent.
-  prove every i in 0..first { visits[i].unload.end <= own.release }
+  // The jobs before those two had left by the time it was ready. The jobs after them started to
+  // load while this one was waiting, so they're at least as urgent.
+  prove every i in 0..first { visits[i].unload.end <= own.ready }
   prove every i in first + 2..position { visits[i].priority <= own.priority }
 }
 
@@ -64,15 +69,15 @@ proof fn count_before_load(visits: [Visit], position: Int, until: Int) {
   require is_planned(visits) and 0 <= position < visits.size
 
   spec own = visits[position]
-  spec first = own.loads_before_release - 2
+  spec first = loads_before(visits, own.ready) - 2
 
-  require own.release <= until <= own.load.start
+  require own.ready <= until <= own.load.start
   decreases until
 
-  claim rules.copy_blocking(visits, own.priority, own.release, until)
+  claim rules.copy_blocking(visits, own.priority, own.ready, until)
     == ticks_held(visits, first, position, until) + ticks_held(visits, first + 1, position, until)
 
-  if until > own.release {
+  if until > own.ready {
     count_before_load(visits, position, until - 1)
     who_blocks_a_load(visits, position, until - 1)
 
@@ -83,7 +88,7 @@ proof fn count_before_load(visits: [Visit], position: Int, until: Int) {
 }
 
 proof fn held_one_more_tick(visits: [Visit], resident: Int, position: Int, tick: Int) {
-  require rules.is_safe(visits) and 0 <= position < visits.size and visits[position].release <= tick
+  require rules.is_safe(visits) and 0 <= position < visits.size and visits[position].ready <= tick
 
   claim ticks_held(visits, resident, position, tick + 1)
     == ticks_held(visits, resident, position, tick)

@@ -37,11 +37,11 @@ pub spec fn unloads_promptly(visits: [Visit], position: Int) -> Bool {
 
 // Whether the load at this position started in good time, given a job that was still to be loaded.
 // It may wait for an unload that started no later than it could.
-pub spec fn loads_promptly(visits: [Visit], position: Int, release: Int) -> Bool {
+pub spec fn loads_promptly(visits: [Visit], position: Int, ready: Int) -> Bool {
   require 0 <= position < visits.size
 
   visit = visits[position]
-  earliest = max(release, room_at(visits, position))
+  earliest = max(ready, room_at(visits, position))
   if position > 0 and visits[position - 1].unload.start < visit.load.start {
     previous = visits[position - 1]
     previous.unload.start <= earliest and visit.load.start <= max(earliest, previous.unload.end)
@@ -56,7 +56,7 @@ pub spec fn all_compute_and_unload_promptly(visits: [Visit]) -> Bool {
 
 pub spec fn all_load_promptly(visits: [Visit]) -> Bool {
   every j in 0..visits.size {
-    every i in 0..=j { loads_promptly(visits, i, visits[j].release) }
+    every i in 0..=j { loads_promptly(visits, i, visits[j].ready) }
   }
 }
 

@@ -37,7 +37,7 @@ pub proof fn why_an_unload_waits(visits: [Visit], position: Int, tick: Int) {
 // The job at `position` is waiting, and the load at `later` has yet to start.
 pub proof fn why_a_load_waits(visits: [Visit], position: Int, later: Int, tick: Int) {
   require is_safe(visits) and is_prompt(visits) and 0 <= later <= position < visits.size
-  require visits[position].release <= tick < visits[later].load.start
+  require visits[position].ready <= tick < visits[later].load.start
   decreases later
 
   claim engine_is_busy(visits, tick) or both_halves_are_full(visits, tick)
