@@ -1,5 +1,6 @@
 // The two halves of fast local memory. Each holds a job's code, then its input, then its output.
 
+import ./main_memory { MainMemory }
 import ./rules
 import ./visit { Half, Visit }
 import ./workload { Job, Task }
@@ -100,12 +101,14 @@ pub fn call_program<E>(work: Work, edit output: [u8], program: fn(Work, edit [u8
   program(work, edit output)
 }
 
-internal fn LocalMemory.unload(self, visit: Visit, task: Task, job: Job, edit results: List<u8>) {
+internal fn LocalMemory.unload(self, visit: Visit, task: Task, job: Job, edit main: MainMemory) {
   proved require rules.bytes_of(task, job) <= @halves[visit.half].size
-  claim results == old results + output_in(@halves[visit.half], task, job)
+  proved require visit.job < main.job_count()
+  claim main.differs_only_in(old main, visit.job)
+  claim main.result(visit.job) == output_in(@halves[visit.half], task, job)
 
   start = output_start(task, job)
-  results.extend(@halves[visit.half][start..start + task.output_size])
+  main.store(visit.job, @halves[visit.half][start..start + task.output_size])
 }
 
 fn output_start(task: Task, job: Job) -> Int { task.code.size + job.input.size }

@@ -3,25 +3,15 @@
 part proofs/runner
 
 import ./local_memory { LocalMemory, Work, call_program, has_job, is_fresh_start, output_in }
+import ./main_memory { MainMemory }
 import ./rules
 import ./schedule { Schedule }
 import ./timeline
 import ./visit { Visit }
 import ./workload { Job, Machine, Refusal, Task }
 
-pub type Report {
-  pub readonly schedule: Schedule,
-  main_memory: List<u8>,  // The results, in the order that they were unloaded.
-  places: List<Place>,    // Where each job's results are.
-}
-  claim @places.size == @schedule.visits.size
-  claim are_within(@main_memory, @places)
-
-type Place { start: Size, end: Size }
-
-spec fn are_within(main_memory: [u8], places: [Place]) -> Bool {
-  every place in places { place.start <= place.end <= main_memory.size }
-}
+pub type Report { pub readonly schedule: Schedule, main: MainMemory }
+  claim @main.job_count() == @schedule.visits.size
 
 // Whether the program has been called once for each job.
 pub spec fn ran_each_once(jobs: [Job]) -> Bool {
@@ -33,7 +23,7 @@ pub spec fn ran_each_once(jobs: [Job]) -> Bool {
 // Whether each job's result is just what the program left in that job's output.
 pub spec fn has_what_was_written(report: Report) -> Bool {
   every call_program(work, output) returned _ {
-    work.job < report.places.size and report.result(work.job) == output
+    work.job < report.main.job_count() and report.result(work.job) == output
   }
 }
 
@@ -68,9 +58,7 @@ pub fn run<E>(
     largest = max(largest, workload.footprint(tasks[job.task], job))
   }
 
-  var local = LocalMemory.new(largest)
-
-  var main_memory = List<u8>(), places = List.filled(jobs.size, Place { start: 0, end: 0 })
+  var local = LocalMemory.new(largest), main = MainMemory.new(jobs.size)
   var computed = 0
   spec var written: List<List<u8>> = []  // What each job has written, in the order that they ran.
   spec plan = Plan { visits, tasks, jobs, half_size: largest }
@@ -81,8 +69,8 @@ pub fn run<E>(
 
     invariant plan.is_in(local, unloaded, written, loaded)
     invariant written.size == computed and records_the_calls(visits, written)
-    invariant places.size == jobs.size and are_within(main_memory, places)
-    invariant has_results(main_memory, places, visits, unloaded, written)
+    invariant main.job_count() == jobs.size
+    invariant has_results(main, visits, unloaded, written)
 
     proof next_copy(visits, number)
     (position, phase) = timeline.nth_copy(visits, number)
@@ -91,7 +79,7 @@ pub fn run<E>(
     while visits.get(computed) is some(due) and due.compute.start <= starts_at {
       invariant plan.is_in(local, unloaded, written, loaded)
       invariant written.size == computed and records_the_calls(visits, written)
-      invariant has_results(main_memory, places, visits, unloaded, written)
+      invariant has_results(main, visits, unloaded, written)
 
       proof computing(plan, local, unloaded, written, loaded)
       local.compute(due, tasks[due.task], jobs[due.job], program)
@@ -104,19 +92,17 @@ pub fn run<E>(
       local.load(visit, tasks[visit.task], jobs[visit.job])
     } else {
       proof unloading(plan, local, unloaded, written, loaded)
-      start = main_memory.size
-      local.unload(visit, tasks[visit.task], jobs[visit.job], edit main_memory)
-      places[visit.job] = Place { start, end: main_memory.size }
+      local.unload(visit, tasks[visit.task], jobs[visit.job], edit main)
     }
   }
 
-  Report { schedule, main_memory, places }
+  Report { schedule, main }
 }
 
 // The bytes that reached main memory for the job at this position in the list of jobs.
 pub fn Report.result(self, job: Size) -> [u8] {
-  require job < @places.size
+  require job < @main.job_count()
   claim never panics
 
-  @main_memory[@places[job].start..@places[job].end]
+  @main.result(job)
 }

@@ -125,18 +125,10 @@ proof fn unloading(plan: Plan, local: LocalMemory, unloaded: Int, written: [[u8]
   claim plan.is_in(local, unloaded + 1, written, loaded)
 }
 
-// What each unloaded job wrote is at its place in main memory.
-spec fn has_results(
-  main_memory: [u8],
-  places: [Place],
-  visits: [Visit],
-  unloaded: Int,
-  written: [[u8]],
-) -> Bool {
+// What each unloaded job wrote is in main memory.
+spec fn has_results(main: MainMemory, visits: [Visit], unloaded: Int, written: [[u8]]) -> Bool {
   unloaded <= written.size <= visits.size and every i in 0..unloaded {
-    places.get(visits[i].job) is some(place)
-      and place.start <= place.end <= main_memory.size
-      and main_memory[place.start..place.end] == written[i]
+    visits[i].job < main.job_count() and main.result(visits[i].job) == written[i]
   }
 }
 

@@ -1,0 +1,38 @@
+// Main memory, where each job's results go when it's unloaded.
+
+pub type MainMemory {
+  bytes: List<u8> = [],  // The results, in the order that they were unloaded.
+  places: List<Place>,   // Where each job's results are.
+}
+  claim every place in @places { place.start <= place.end <= @bytes.size }
+
+type Place { start: Size, end: Size }
+
+pub fn MainMemory.new(job_count: Size) -> MainMemory {
+  claim result.job_count() == job_count
+
+  MainMemory { places: List.filled(job_count, Place { start: 0, end: 0 }) }
+}
+
+pub fn MainMemory.job_count(self) -> Size { @places.size }
+
+// A job's results, which are empty until it has been unloaded.
+pub fn MainMemory.result(self, job: Size) -> [u8] {
+  require job < @job_count()
+
+  @bytes[@places[job].start..@places[job].end]
+}
+
+pub spec fn MainMemory.differs_only_in(self, before: MainMemory, job: Size) -> Bool {
+  @job_count() == before.job_count()
+    and every other in 0..@job_count() { other == job or @result(other) == before.result(other) }
+}
+
+pub fn MainMemory.store(edit self, job: Size, output: [u8]) {
+  require job < @job_count()
+  claim @differs_only_in(old self, job) and @result(job) == output
+
+  start = @bytes.size
+  @bytes.extend(output)
+  @places[job] = Place { start, end: @bytes.size }
+}
