@@ -18,16 +18,18 @@ pub spec fn of(numbers: [Size], machine: Machine, tasks: [Task], jobs: [Job]) ->
 
   claim result >= 0 and every job in jobs { job.release <= result }
 
-  last_release(jobs) + work_of(numbers, machine, tasks, jobs)
+  last_release(jobs) + work_of(numbers, machine, tasks, jobs, jobs.size)
 }
 
-spec fn work_of(numbers: [Size], machine: Machine, tasks: [Task], jobs: [Job]) -> Int {
-  claim 0 <= result <= jobs.sum(job => ticks_alone(machine, tasks, job))
+// The time for those of the numbers that are below `count`.
+spec fn work_of(numbers: [Size], machine: Machine, tasks: [Task], jobs: [Job], count: Int) -> Int {
+  require 0 <= count <= jobs.size
+  claim 0 <= result <= jobs[..count].sum(job => ticks_alone(machine, tasks, jobs, job))
 
-  last = jobs.last() else return 0
-  earlier = work_of(numbers, machine, tasks, jobs[..jobs.size - 1])
-  if any number in numbers { number == jobs.size - 1 } {
-    earlier + ticks_alone(machine, tasks, last)
+  if count == 0 { return 0 }
+  earlier = work_of(numbers, machine, tasks, jobs, count - 1)
+  if any number in numbers { number == count - 1 } {
+    earlier + ticks_alone(machine, tasks, jobs, jobs[count - 1])
   } else {
     earlier
   }
@@ -38,6 +40,6 @@ pub proof fn one_more(numbers: [Size], next: Size, machine: Machine, tasks: [Tas
 
   spec later = of(numbers + [next], machine, tasks, jobs)
 
-  claim later == of(numbers, machine, tasks, jobs) + ticks_alone(machine, tasks, jobs[next])
+  claim later == of(numbers, machine, tasks, jobs) + ticks_alone(machine, tasks, jobs, jobs[next])
   claim if has_time_for(machine, tasks, jobs) { later <= Int.max_value() }
 }

@@ -1,5 +1,7 @@
 // Main memory, where each job's results go when it's unloaded.
 
+import ./workload { Job }
+
 pub type MainMemory {
   bytes: List<u8> = [],  // The results, in the order that they were unloaded.
   places: List<Place>,   // Where each job's results are.
@@ -22,6 +24,15 @@ pub fn MainMemory.result(self, job: Size) -> [u8] {
 
   @bytes[@places[job].start..@places[job].end]
 }
+
+// These jobs' results, one after another.
+pub spec fn MainMemory.results_of(self, sources: [Size]) -> [u8] {
+  last = sources.last() else return []
+  @results_of(sources[..sources.size - 1]) + if last < @job_count() { @result(last) } else { [] }
+}
+
+// What a job's load would bring in now, besides its code.
+pub spec fn MainMemory.input_of(self, job: Job) -> [u8] { job.input + @results_of(job.sources) }
 
 pub spec fn MainMemory.differs_only_in(self, before: MainMemory, job: Size) -> Bool {
   @job_count() == before.job_count()

@@ -117,10 +117,12 @@ pub fn plan(machine: Machine, tasks: [Task], jobs: [Job]) -> List<Visit> fails R
     proof horizon.one_more(queue.accepted, offer.job, machine, tasks, jobs)
     queue.accept()
     job = jobs[offer.job]
+    input_size = Size(workload.input_size(tasks, jobs, job))
     spec limit = horizon.of(queue.accepted, machine, tasks, jobs)
-    prove max(planner.end(), offer.at) + rules.ticks_of(machine, tasks[job.task], job) <= limit
+    prove max(planner.end(), offer.at) + rules.ticks_of(machine, tasks[job.task], input_size)
+      <= limit
     prove if rules.has_time_for(machine, tasks, jobs) { limit <= Int.max_value() }
-    planner.place(machine, tasks[job.task], job, offer, ready)
+    planner.place(machine, tasks[job.task], job, input_size, offer, ready)
 
     // If that load went ahead of an unload, the unload's time is now settled too.
     if planner.visits.get(planner.visits.size - 2) is some(previous)
@@ -157,15 +159,22 @@ fn unloads_first(last: Visit, next: Job, at: Ticks) -> Bool {
 }
 
 // Starts a job's load at the time of its offer.
-fn Planner.place(edit self, machine: Machine, task: Task, job: Job, offer: Offer, ready: Ticks)
-    fails Refusal {
+fn Planner.place(
+  edit self,
+  machine: Machine,
+  task: Task,
+  job: Job,
+  input_size: Size,
+  offer: Offer,
+  ready: Ticks,
+) fails Refusal {
   proved require @is_valid() and offer.at >= @engine_free and offer.at >= ready >= job.release
-  proved require rules.bytes_of(task, job) <= machine.half_size
+  proved require rules.bytes_of(task, input_size) <= machine.half_size
   proved require if @visits.last() is some(last) {
     not last.unload.start < offer.at < last.unload.end
   }
 
-  spec deadline = max(old @end(), offer.at) + rules.ticks_of(machine, task, job)
+  spec deadline = max(old @end(), offer.at) + rules.ticks_of(machine, task, input_size)
 
   // The job adds no more time than it would take alone, and only a lack of ticks can stop it.
   claim if succeeds { @end() <= deadline and offer.at <= @engine_free }
@@ -199,13 +208,13 @@ fn Planner.place(edit self, machine: Machine, task: Task, job: Job, offer: Offer
       and (added.task, added.priority, added.release) == (job.task, job.priority, job.release)
       and added.ready == ready
       and added.loads_before_release == offer.loads_before_release
-      and rules.takes_its_time(added, machine, task, job)
+      and rules.takes_its_time(added, machine, task, input_size)
   }
 
   half = @half_for(job, offer.at)
   skipped_code = @code_in[half] == job.task
   code_size = if skipped_code { 0 } else { task.code.size }
-  load = copy_span(machine, offer.at, code_size + job.input.size)
+  load = copy_span(machine, offer.at, code_size + input_size)
 
   var processor_free: Ticks = 0, engine_free = load.end
   if edit @visits.last() is some(last) {

@@ -111,9 +111,9 @@ pub spec fn is_copy_of(machine: Machine, span: Span, bytes: Int) -> Bool {
     and (span.end - span.start == 1 or (moving - 1) * machine.bytes_per_tick < bytes)
 }
 
-pub spec fn takes_its_time(visit: Visit, machine: Machine, task: Task, job: Job) -> Bool {
+pub spec fn takes_its_time(visit: Visit, machine: Machine, task: Task, input_size: Int) -> Bool {
   code_size = if visit.skipped_code { 0 } else { task.code.size }
-  is_copy_of(machine, visit.load, code_size + job.input.size)
+  is_copy_of(machine, visit.load, code_size + input_size)
     and visit.compute.end - visit.compute.start == task.compute_ticks
     and is_copy_of(machine, visit.unload, task.output_size)
 }
@@ -127,6 +127,6 @@ pub spec fn all_take_their_time(
   every visit in visits {
     jobs.get(visit.job) is some(job)
       and tasks.get(job.task) is some(task)
-      and takes_its_time(visit, machine, task, job)
+      and takes_its_time(visit, machine, task, input_size_of(tasks, jobs, job))
   }
 }

@@ -53,9 +53,11 @@ pub fn run<E>(
   // The bytes of a half that no job reaches aren't worth allocating.
   var largest: Size = 0
   for number, job in jobs {
-    invariant every i in 0..number { rules.bytes_of(tasks[jobs[i].task], jobs[i]) <= largest }
+    invariant every i in 0..number {
+      rules.bytes_of(tasks[jobs[i].task], rules.input_size_of(tasks, jobs, jobs[i])) <= largest
+    }
 
-    largest = max(largest, workload.footprint(tasks[job.task], job))
+    largest = max(largest, Size(workload.footprint(tasks, jobs, job)))
   }
 
   var local = LocalMemory.new(largest), main = MainMemory.new(jobs.size)
@@ -82,17 +84,19 @@ pub fn run<E>(
       invariant has_results(main, visits, unloaded, written)
 
       proof computing(plan, local, unloaded, written, loaded)
-      local.compute(due, tasks[due.task], jobs[due.job], program)
-      spec written = written + [output_in(local.halves[due.half], tasks[due.task], jobs[due.job])]
+      input_size = Size(workload.input_size(tasks, jobs, jobs[due.job]))
+      local.compute(due, tasks[due.task], input_size, program)
+      spec written = written + [output_in(local.halves[due.half], tasks[due.task], input_size)]
       computed += 1
     }
 
     if phase == :load {
       proof loading(plan, local, unloaded, written, loaded)
-      local.load(visit, tasks[visit.task], jobs[visit.job])
+      local.load(visit, tasks[visit.task], jobs[visit.job], main)
     } else {
       proof unloading(plan, local, unloaded, written, loaded)
-      local.unload(visit, tasks[visit.task], jobs[visit.job], edit main)
+      input_size = Size(workload.input_size(tasks, jobs, jobs[visit.job]))
+      local.unload(visit, tasks[visit.task], input_size, edit main)
     }
   }
 

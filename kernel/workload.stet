@@ -33,6 +33,8 @@ pub type Refusal =
 
 pub data UnknownTask { job: Size, task: Size }
 pub data BadSource { job: Size, source: Size }
+
+// `needed` is the largest Int if the job needs even more.
 pub data TooLarge { job: Size, needed: Int, half_size: Size }
 
 pub Refusal is Shown {
@@ -40,14 +42,27 @@ pub Refusal is Shown {
     match self {
       :unknown_task(e) => "job {e.job} names task {e.task}, which doesn't exist"
       :bad_source(e) => "job {e.job} names source {e.source}, which isn't an earlier job"
+      :too_large(e) if e.needed == Int.max_value() =>
+        "job {e.job} needs at least {e.needed} bytes, but a half holds {e.half_size}"
       :too_large(e) => "job {e.job} needs {e.needed} bytes, but a half holds {e.half_size}"
       :clock_overflow => "the schedule would end after the last tick that an Int can count"
     }
   }
 }
 
+// The bytes of a job's own input and its sources' results. Until the job is known to fit, they may
+// be more than an Int can count.
+pub fn input_size(tasks: [Task], jobs: [Job], job: Job) -> i128 {
+  var size = i128(job.input.size)
+  for source in job.sources { size += tasks[jobs[source].task].output_size }
+  size
+}
+
 // The bytes of a half that a job fills.
-pub fn footprint(task: Task, job: Job) -> Int { task.code.size + job.input.size + task.output_size }
+pub fn footprint(tasks: [Task], jobs: [Job], job: Job) -> i128 {
+  task = tasks[job.task]
+  input_size(tasks, jobs, job) + task.code.size + task.output_size
+}
 
 // Refuses the first job that could never run on this machine.
 pub fn check_jobs(machine: Machine, tasks: [Task], jobs: [Job]) fails Refusal {
@@ -55,12 +70,15 @@ pub fn check_jobs(machine: Machine, tasks: [Task], jobs: [Job]) fails Refusal {
   claim if fails refusal { rules.justifies(refusal, machine, tasks, jobs) }
 
   for number, job in jobs {
-    task = tasks.get(job.task) else fail :unknown_task(UnknownTask { job: number, task: job.task })
+    if job.task >= tasks.size {
+      fail :unknown_task(UnknownTask { job: number, task: job.task })
+    }
+
     if job.sources.first_where(source => source >= number) is some(source) {
       fail :bad_source(BadSource { job: number, source })
     }
 
-    needed = footprint(task, job)
+    needed = Int.of(footprint(tasks, jobs, job)) else Int.max_value()
     if needed > machine.half_size {
       fail :too_large(TooLarge { job: number, needed, half_size: machine.half_size })
     }

@@ -26,6 +26,15 @@ test "code, input and output may fill a half, but not overflow it" {
   })
 }
 
+test "a source's results count toward fitting, once for each time it's named" {
+  expect check_jobs(machine, tasks, [job(0, ""), job(0, "a", [0])]) succeeds
+  expect check_jobs(machine, tasks, [job(0, ""), job(0, "", [0, 0])]) fails :too_large(TooLarge {
+    job: 1,
+    needed: 9,
+    half_size: 8,
+  })
+}
+
 test "a job has to name a task that exists" {
   expect check_jobs(machine, tasks, [job(1, "")]) fails :unknown_task(UnknownTask {
     job: 0,

@@ -106,7 +106,8 @@ fn Model.free_half(self, task: Int) -> Int? {
 fn Model.start_load(edit self, number: Int, half: Int) {
   job = @jobs[number]
   skipped_code = @code_in[half] == job.task
-  bytes = job.input.size + if skipped_code { 0 } else { @tasks[job.task].code.size }
+  results = job.sources.sum(source => Int(@tasks[@jobs[source].task].output_size))
+  bytes = job.input.size + results + if skipped_code { 0 } else { @tasks[job.task].code.size }
   load = @copy_of(bytes)
   @progress[number] = Progress { ..@progress[number], stage: :loading, half, skipped_code, load }
   @code_in[half] = job.task

@@ -13,25 +13,31 @@ fn digest(work: Work, edit output: [u8]) {
   }
 }
 
-// Each job sees its own bytes once, and its results are what it would compute alone.
+// Each job sees its own bytes once, and its results are what it would compute alone, if the jobs
+// were run one at a time in the order of the list.
 fn check_bytes(load: Workload) {
+  var inputs = List<List<u8>>(), results = List<List<u8>>()
+  for number, job in load.jobs {
+    task = load.tasks[job.task]
+    var input = copy job.input, alone = List.filled(task.output_size, u8(0))
+    for source in job.sources { input.extend(results[source]) }
+    digest(Work { job: number, task: job.task, code: task.code, input }, edit alone)
+    inputs.push(input)
+    results.push(alone)
+  }
+
   var ran = List<Size>()
   report = overlap.run(load.machine, load.tasks, load.jobs, (work, edit output) => {
     job = load.jobs[work.job]
     expect work.task == job.task
-    expect work.code == load.tasks[job.task].code and work.input == job.input
+    expect work.code == load.tasks[job.task].code and work.input == inputs[work.job]
     expect output.all(byte => byte == 0)
     ran.push(work.job)
     digest(work, edit output)
   })
 
   expect ran == report.schedule.processor_timeline().map(run => run.job)
-  for number, job in load.jobs {
-    task = load.tasks[job.task]
-    var alone = List.filled(task.output_size, u8(0))
-    digest(Work { job: number, task: job.task, code: task.code, input: job.input }, edit alone)
-    expect report.result(number) == alone
-  }
+  for number, alone in results { expect report.result(number) == alone }
 }
 
 test "each job sees its own bytes once, and its results are what it would compute alone" (

@@ -4,6 +4,11 @@ part of runner
 
 spec data Plan { visits: List<Visit>, tasks: List<Task>, jobs: List<Job>, half_size: Int }
 
+spec fn Plan.input_size(self, visit: Visit) -> Int {
+  job = @jobs.get(visit.job) else return 0
+  rules.input_size_of(@tasks, @jobs, job)
+}
+
 // The visits keep the rules, and each is for its own job, which fits in a half.
 spec fn Plan.is_valid(self) -> Bool {
   rules.is_safe(@visits)
@@ -11,19 +16,19 @@ spec fn Plan.is_valid(self) -> Bool {
     and every visit in @visits {
       visit.job < @jobs.size
         and visit.task < @tasks.size
-        and rules.bytes_of(@tasks[visit.task], @jobs[visit.job]) <= @half_size
+        and rules.bytes_of(@tasks[visit.task], @input_size(visit)) <= @half_size
     }
 }
 
 spec fn Plan.has_loaded(self, local: LocalMemory, visit: Visit) -> Bool {
   visit.task < @tasks.size
     and visit.job < @jobs.size
-    and has_job(local.halves[visit.half], @tasks[visit.task], @jobs[visit.job])
+    and has_job(local.halves[visit.half], @tasks[visit.task], @jobs[visit.job].input)
 }
 
 spec fn Plan.output(self, local: LocalMemory, visit: Visit) -> [u8] {
   if visit.task >= @tasks.size or visit.job >= @jobs.size { return [] }
-  output_in(local.halves[visit.half], @tasks[visit.task], @jobs[visit.job])
+  output_in(local.halves[visit.half], @tasks[visit.task], @input_size(visit))
 }
 
 // Each half has the code and the input of the last job that was loaded into it, and what a job

@@ -2,8 +2,23 @@
 
 part of rules
 
-pub spec fn bytes_of(task: Task, job: Job) -> Int {
-  task.code.size + job.input.size + task.output_size
+pub spec fn output_size_of(tasks: [Task], jobs: [Job], number: Size) -> Int {
+  job = jobs.get(number) else return 0
+  tasks.get(job.task)?.output_size else 0
+}
+
+pub spec fn results_size(tasks: [Task], jobs: [Job], sources: [Size]) -> Int {
+  claim result >= 0
+
+  sources.sum(source => output_size_of(tasks, jobs, source))
+}
+
+pub spec fn input_size_of(tasks: [Task], jobs: [Job], job: Job) -> Int {
+  job.input.size + results_size(tasks, jobs, job.sources)
+}
+
+pub spec fn bytes_of(task: Task, input_size: Int) -> Int {
+  task.code.size + input_size + task.output_size
 }
 
 pub spec fn reads_earlier_jobs(job: Job, number: Int) -> Bool {
@@ -15,7 +30,7 @@ pub spec fn fit_up_to(machine: Machine, tasks: [Task], jobs: [Job], count: Int) 
   count <= jobs.size and every number in 0..count {
     tasks.get(jobs[number].task) is some(task)
       and reads_earlier_jobs(jobs[number], number)
-      and bytes_of(task, jobs[number]) <= machine.half_size
+      and bytes_of(task, input_size_of(tasks, jobs, jobs[number])) <= machine.half_size
   }
 }
 
@@ -24,15 +39,15 @@ pub spec fn all_fit(machine: Machine, tasks: [Task], jobs: [Job]) -> Bool {
 }
 
 // The ticks that a job would take if it ran alone, and had to load its code.
-pub spec fn ticks_alone(machine: Machine, tasks: [Task], job: Job) -> Int {
+pub spec fn ticks_alone(machine: Machine, tasks: [Task], jobs: [Job], job: Job) -> Int {
   claim result >= 0
 
   task = tasks.get(job.task) else return 0
-  ticks_of(machine, task, job)
+  ticks_of(machine, task, input_size_of(tasks, jobs, job))
 }
 
-pub spec fn ticks_of(machine: Machine, task: Task, job: Job) -> Int {
-  ticks_to_copy(machine, task.code.size + job.input.size)
+pub spec fn ticks_of(machine: Machine, task: Task, input_size: Int) -> Int {
+  ticks_to_copy(machine, task.code.size + input_size)
     + task.compute_ticks
     + ticks_to_copy(machine, task.output_size)
 }
@@ -43,7 +58,7 @@ spec fn ticks_to_copy(machine: Machine, bytes: Int) -> Int {
 
 // Whether an Int could count to the end even if the jobs ran one at a time, after the last release.
 pub spec fn has_time_for(machine: Machine, tasks: [Task], jobs: [Job]) -> Bool {
-  work = jobs.sum(job => ticks_alone(machine, tasks, job))
+  work = jobs.sum(job => ticks_alone(machine, tasks, jobs, job))
   every job in jobs { job.release + work <= Int.max_value() }
 }
 
@@ -63,7 +78,8 @@ pub spec fn justifies(refusal: Refusal, machine: Machine, tasks: [Task], jobs: [
       and fit_up_to(machine, tasks, jobs, e.job)
       and tasks.get(job.task) is some(task)
       and reads_earlier_jobs(job, e.job)
-      and e.needed == bytes_of(task, job) > machine.half_size == e.half_size
+      and e.needed == min(bytes_of(task, input_size_of(tasks, jobs, job)), Int.max_value())
+      and e.needed > machine.half_size == e.half_size
     :clock_overflow => all_fit(machine, tasks, jobs) and not has_time_for(machine, tasks, jobs)
   }
 }
