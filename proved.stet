@@ -47,7 +47,7 @@ pub proof fn the_timelines_show_every_phase(schedule: Schedule, position: Size) 
 
 // Whether an earlier job is less urgent, and still in local memory when a later one is ready.
 spec fn is_in_the_way(earlier: Visit, later: Visit) -> Bool {
-  earlier.priority > later.priority and earlier.unload.end > later.ready
+  earlier.urgency > later.urgency and earlier.unload.end > later.ready
 }
 
 // Any two that are in a job's way ran one right after the other, so there can't be a third.
@@ -152,7 +152,7 @@ pub proof fn blocking_is_never_invented(schedule: Schedule, job: Size) {
 
   claim blocking.total() == blocking.before_load + blocking.before_compute + blocking.before_unload
   claim 0 <= blocking.total() <= ticks_waited(visit) < visit.response_ticks()
-  claim if every other in schedule.visits { other.priority <= visit.priority } {
+  claim if every other in schedule.visits { other.urgency <= visit.urgency } {
     blocking.total() == 0
   }
 }
@@ -165,25 +165,25 @@ pub proof fn blocking_is_never_hidden(schedule: Schedule, position: Size) {
 
   spec visit = visits[position]
 
-  require every i, other in visits { i == position or other.priority > visit.priority }
+  require every i, other in visits { i == position or other.urgency > visit.urgency }
 
   claim schedule.blocking(visit.job).total() == ticks_waited(visit)
 
   prove schedule.visit(visit.job) == visit
   prove every tick in visit.ready..visit.load.start {
-    rules.copy_is_blocked(visits, visit.priority, tick)
+    rules.copy_is_blocked(visits, visit.urgency, tick)
   } by {
     rules.why_a_load_waits(visits, position, position, tick)
   }
 
   prove every tick in visit.load.end..visit.compute.start {
-    rules.compute_is_blocked(visits, visit.priority, tick)
+    rules.compute_is_blocked(visits, visit.urgency, tick)
   } by {
     rules.why_a_compute_waits(visits, position, tick)
   }
 
   prove every tick in visit.compute.end..visit.unload.start {
-    rules.copy_is_blocked(visits, visit.priority, tick)
+    rules.copy_is_blocked(visits, visit.urgency, tick)
   } by {
     rules.why_an_unload_waits(visits, position, tick)
   }

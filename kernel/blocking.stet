@@ -25,14 +25,14 @@ internal fn suffered_by(visits: [Visit], position: Size) -> Blocking {
 
   spec own = visits[position]
 
-  claim result.before_load == rules.copy_blocking(visits, own.priority, own.ready, own.load.start)
+  claim result.before_load == rules.copy_blocking(visits, own.urgency, own.ready, own.load.start)
   claim result.before_compute
-      == rules.compute_blocking(visits, own.priority, own.load.end, own.compute.start) by {
+      == rules.compute_blocking(visits, own.urgency, own.load.end, own.compute.start) by {
     count_before_compute(visits, position, own.compute.start)
   }
 
   claim result.before_unload
-      == rules.copy_blocking(visits, own.priority, own.compute.end, own.unload.start) by {
+      == rules.copy_blocking(visits, own.urgency, own.compute.end, own.unload.start) by {
     count_before_unload(visits, position, own.unload.start)
   }
 
@@ -41,12 +41,12 @@ internal fn suffered_by(visits: [Visit], position: Size) -> Blocking {
 
   // Once a job is loaded, only its neighbors in the other half can get in its way.
   unload_wait = Span { start: visit.compute.end, end: visit.unload.start }
-  if visits.get(position - 1) is some(previous) and previous.priority > visit.priority {
+  if visits.get(position - 1) is some(previous) and previous.urgency > visit.urgency {
     before_compute = visit.compute.start - visit.load.end
     before_unload += shared_ticks(unload_wait, previous.unload)
   }
 
-  if visits.get(position + 1) is some(next) and next.priority > visit.priority {
+  if visits.get(position + 1) is some(next) and next.urgency > visit.urgency {
     before_unload += shared_ticks(unload_wait, next.load)
   }
 
@@ -60,7 +60,7 @@ fn before_load(visits: [Visit], position: Size) -> Int {
 
   spec own = visits[position]
 
-  claim result == rules.copy_blocking(visits, own.priority, own.ready, own.load.start) by {
+  claim result == rules.copy_blocking(visits, own.urgency, own.ready, own.load.start) by {
     count_before_load(visits, position, own.load.start)
   }
 
@@ -76,7 +76,7 @@ fn before_load(visits: [Visit], position: Size) -> Int {
         + (if first + 1 < resident { ticks_held(visits, first + 1, position, wait.end) } else { 0 })
 
     holder = visits[resident]
-    if holder.priority <= visit.priority { continue }
+    if holder.urgency <= visit.urgency { continue }
     both_halves_full = Span { start: visits[resident + 1].load.end, end: holder.compute.end }
     for held in [holder.load, both_halves_full, holder.unload] { ticks += shared_ticks(wait, held) }
   }

@@ -73,8 +73,9 @@ pub fn plan(machine: Machine, tasks: [Task], jobs: [Job]) -> List<Visit> fails R
     invariant rules.are_of(planner.visits, jobs) and rules.loads_most_urgent_first(planner.visits)
     invariant rules.all_take_their_time(planner.visits, machine, tasks, jobs)
     invariant every number, job in jobs {
-      queue.accepted.has(number)
-        or every visit in planner.visits { rules.may_pass(visit, job.priority, job.release) }
+      queue.accepted.has(number) or every visit in planner.visits {
+        rules.may_pass(visit, queue.urgencies[number], job.release)
+      }
     }
 
     // No load started late, for the jobs that have run or for those that are still queued.
@@ -92,8 +93,8 @@ pub fn plan(machine: Machine, tasks: [Task], jobs: [Job]) -> List<Visit> fails R
     invariant rules.picks_its_halves(planner.visits)
     invariant every number, job in jobs {
       queue.accepted.has(number) or every i, visit in planner.visits {
-        rules.wins_a_tie(visit, number, job.priority, job.release, job.release)
-          and rules.unload_may_pass(planner.visits, i, job.priority, job.release)
+        rules.wins_a_tie(visit, number, queue.urgencies[number], job.release, job.release)
+          and rules.unload_may_pass(planner.visits, i, queue.urgencies[number], job.release)
       }
     }
 
@@ -138,8 +139,7 @@ pub fn plan(machine: Machine, tasks: [Task], jobs: [Job]) -> List<Visit> fails R
 fn Planner.choose(self, edit queue: ReadyQueue) -> Offer {
   var earliest = @engine_free
   if @visits.last() is some(last) {
-    if queue.offer(earliest, last.unload.start) is some(offer)
-        and not unloads_first(last, queue.jobs[offer.job], offer.at) {
+    if queue.offer(earliest, last.unload.start) is some(offer) and not unloads_first(last, offer) {
       return offer
     }
 
@@ -151,11 +151,11 @@ fn Planner.choose(self, edit queue: ReadyQueue) -> Offer {
   queue.offer(earliest) else panic("the first job that's left has no source to wait for")
 }
 
-// Whether the last job's unload gets the copy engine before a load that could start at `at`. If
-// both could start together, the more urgent goes first. A tie goes to the load, since that keeps
-// the processor fed.
-fn unloads_first(last: Visit, next: Job, at: Ticks) -> Bool {
-  last.unload.start < at or (last.unload.start == at and last.priority < next.priority)
+// Whether the last job's unload gets the copy engine before the load that's on offer. If both could
+// start together, the more urgent goes first. A tie goes to the load, since that keeps the
+// processor fed.
+fn unloads_first(last: Visit, next: Offer) -> Bool {
+  last.unload.start < next.at or (last.unload.start == next.at and last.urgency < next.urgency)
 }
 
 // Starts a job's load at the time of its offer.
@@ -206,7 +206,7 @@ fn Planner.place(
   claim if succeeds and @visits.last() is some(added) {
     (added.job, added.load.start) == (offer.job, offer.at)
       and (added.task, added.priority, added.release) == (job.task, job.priority, job.release)
-      and added.ready == ready
+      and (added.urgency, added.ready) == (offer.urgency, ready)
       and added.loads_before_release == offer.loads_before_release
       and rules.takes_its_time(added, machine, task, input_size)
   }
@@ -233,6 +233,7 @@ fn Planner.place(
     job: offer.job,
     task: job.task,
     priority: job.priority,
+    urgency: offer.urgency,
     release: job.release,
     loads_before_release: offer.loads_before_release,
     ready,

@@ -1,19 +1,21 @@
 // Holds the jobs that haven't been loaded, and offers the most urgent one that's ready.
 
 import ./held_jobs { HeldJobs }
+import ./urgency
 import ./workload { Job, Ticks }
 
 // The job that should be loaded next, and the earliest tick at which that can start.
-pub data Offer { job: Size, at: Ticks, loads_before_release: Size }
+pub data Offer { job: Size, urgency: Int, at: Ticks, loads_before_release: Size }
 
-// `arrival` is a position in `arrivals`, so it also breaks ties between equal priorities.
-type Waiting { priority: Int, arrival: Size }
+// `arrival` is a position in `arrivals`, so it also breaks ties between equal urgencies.
+type Waiting { urgency: Int, arrival: Size }
 
 // The count is filled in when the job is released.
 type Arrival { job: Size, loads_before_release: Size = 0 }
 
 pub type ReadyQueue {
   pub readonly jobs: [Job],
+  pub readonly urgencies: List<Int>,
   arrivals: List<Arrival>,          // In order of release.
   released: Size = 0,               // How many of those have been released by `now`.
   pub readonly held: HeldJobs,      // The released jobs that are waiting for a source.
@@ -41,7 +43,7 @@ pub type ReadyQueue {
   claim @waiting.items().all_distinct(entry => entry.arrival)
   claim every entry in @waiting.items() {
     entry.arrival < @released
-      and entry.priority == @jobs[@arrivals[entry.arrival].job].priority
+      and entry.urgency == @urgencies[@arrivals[entry.arrival].job]
       and not @accepted.has(@arrivals[entry.arrival].job)
   }
   claim every i in 0..@released {
@@ -69,7 +71,7 @@ pub fn ReadyQueue.new(jobs: [Job]) -> ReadyQueue {
     arrivals.sort_by_int(arrival => jobs[arrival.job].release)
   }
 
-  ReadyQueue { jobs, arrivals, held: HeldJobs.new(jobs) }
+  ReadyQueue { jobs, urgencies: urgency.of_each(jobs), arrivals, held: HeldJobs.new(jobs) }
 }
 
 // Moves time on to `earliest`, or further if no job is ready by then, and returns the most urgent
@@ -85,7 +87,9 @@ pub fn ReadyQueue.offer(edit self, earliest: Ticks, latest: Ticks = Int.max_valu
       and offer.at >= earliest
       and offer.at >= @jobs[offer.job].release
       and every number, job in @jobs {
-        @accepted.has(number) or job.release > offer.at or job.priority >= @jobs[offer.job].priority
+        @accepted.has(number)
+          or job.release > offer.at
+          or @urgencies[number] >= @urgencies[offer.job]
       }
   } else {
     @accepted.size == @jobs.size and every number in 0..@jobs.size { @accepted.has(number) }
@@ -95,12 +99,12 @@ pub fn ReadyQueue.offer(edit self, earliest: Ticks, latest: Ticks = Int.max_valu
     is_count_before(offer.loads_before_release, @accepted_at, @jobs[offer.job].release)
   }
 
-  // Among jobs of its priority, it's the first to arrive.
+  // Among jobs of its urgency, it's the first to arrive.
   claim if result is some(offer) {
     every number, job in @jobs {
       @accepted.has(number)
         or number == offer.job
-        or job.priority != @jobs[offer.job].priority
+        or @urgencies[number] != @urgencies[offer.job]
         or arrives_before(@jobs, offer.job, number)
     }
   }
@@ -120,14 +124,20 @@ pub fn ReadyQueue.offer(edit self, earliest: Ticks, latest: Ticks = Int.max_valu
     @now = max(@now, job.release)
     @arrivals[@released].loads_before_release = @loads
     if not @held.hold(number, @released) {
-      @waiting.push(Waiting { priority: job.priority, arrival: @released }, goes_before)
+      @waiting.push(Waiting { urgency: @urgencies[number], arrival: @released }, goes_before)
     }
 
     @released += 1
   }
 
-  first = @arrivals[(try @waiting.peek()).arrival]
-  Offer { job: first.job, at: @now, loads_before_release: first.loads_before_release }
+  entry = try @waiting.peek()
+  first = @arrivals[entry.arrival]
+  Offer {
+    job: first.job,
+    urgency: entry.urgency,
+    at: @now,
+    loads_before_release: first.loads_before_release,
+  }
 }
 
 // Removes the job that was last offered.
@@ -147,10 +157,7 @@ pub fn ReadyQueue.accept(edit self) {
 // for an earlier tick.
 pub fn ReadyQueue.record_unload(edit self, job: Size, end: Ticks) {
   for arrival in @held.record_unload(job, end) {
-    @waiting.push(
-      Waiting { priority: @jobs[@arrivals[arrival].job].priority, arrival },
-      goes_before,
-    )
+    @waiting.push(Waiting { urgency: @urgencies[@arrivals[arrival].job], arrival }, goes_before)
   }
 }
 
@@ -177,5 +184,5 @@ pub spec fn ReadyQueue.offered(self) -> Size {
 }
 
 fn goes_before(a: Waiting, b: Waiting) -> Bool {
-  a.priority < b.priority or (a.priority == b.priority and a.arrival < b.arrival)
+  a.urgency < b.urgency or (a.urgency == b.urgency and a.arrival < b.arrival)
 }

@@ -31,9 +31,9 @@ test "time skips to the next release when nothing is waiting" {
 test "an offer that isn't accepted can be overtaken, and time never runs back" {
   jobs = [job(5, 10), job(1, 12)]
   var queue = ReadyQueue.new(jobs)
-  expect queue.offer(0) == Offer { job: 0, at: 10, loads_before_release: 0 }
-  expect queue.offer(4) == Offer { job: 0, at: 10, loads_before_release: 0 }
-  expect queue.offer(12) == Offer { job: 1, at: 12, loads_before_release: 0 }
+  expect queue.offer(0) == Offer { job: 0, urgency: 5, at: 10, loads_before_release: 0 }
+  expect queue.offer(4) == Offer { job: 0, urgency: 5, at: 10, loads_before_release: 0 }
+  expect queue.offer(12) == Offer { job: 1, urgency: 1, at: 12, loads_before_release: 0 }
 }
 
 test "an offer says how many jobs had been accepted before its job's release" {
@@ -55,5 +55,5 @@ test "a reader isn't offered until its source's unload is known, and time waits 
   expect queue.offer(2, 16) is none
 
   queue.record_unload(0, 20)
-  expect queue.offer(20) == Offer { job: 1, at: 20, loads_before_release: 0 }
+  expect queue.offer(20) == Offer { job: 1, urgency: 0, at: 20, loads_before_release: 0 }
 }

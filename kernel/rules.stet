@@ -1,6 +1,6 @@
 // The rules that a schedule is proved to keep. Nothing here is compiled.
 
-part rules/blocked, rules/choices, rules/promptness, rules/refusals, rules/waiting
+part rules/blocked, rules/choices, rules/promptness, rules/refusals, rules/sources, rules/waiting
 
 import ./visit { Span, Visit }
 import ./workload { Job, Machine, Refusal, Task }
@@ -47,36 +47,14 @@ pub spec fn runs_each_once(visits: [Visit], jobs: [Job]) -> Bool {
   }
 }
 
-// Whether the visit at this position was ready at the later of its release and the end of its
-// sources' last unload. Each of those is an earlier visit.
-pub spec fn is_ready_after(visits: [Visit], position: Int, sources: [Size]) -> Bool {
-  require 0 <= position < visits.size
-
-  visit = visits[position]
-  (every source in sources {
-    any i in 0..position {
-      visits[i].job == source and visits[i].unload.end <= visit.ready
-    }
-  })
-    and (visit.ready == visit.release or any i in 0..position {
-      sources.has(visits[i].job) and visits[i].unload.end == visit.ready
-    })
-}
-
-pub spec fn all_wait_for_their_sources(visits: [Visit], jobs: [Job]) -> Bool {
-  every position, visit in visits {
-    visit.job < jobs.size and is_ready_after(visits, position, jobs[visit.job].sources)
-  }
-}
-
 // Whether a load was right to go ahead of a job that was still to be loaded.
-pub spec fn may_pass(visit: Visit, priority: Int, ready: Int) -> Bool {
-  ready > visit.load.start or priority >= visit.priority
+pub spec fn may_pass(visit: Visit, urgency: Int, ready: Int) -> Bool {
+  ready > visit.load.start or urgency >= visit.urgency
 }
 
 pub spec fn loads_most_urgent_first(visits: [Visit]) -> Bool {
   every j in 0..visits.size {
-    every i in 0..j { may_pass(visits[i], visits[j].priority, visits[j].ready) }
+    every i in 0..j { may_pass(visits[i], visits[j].urgency, visits[j].ready) }
   }
 }
 

@@ -65,11 +65,11 @@ pub fn Schedule.blocking(self, job: Size) -> Blocking {
   spec own = @visit(job)
 
   claim never panics
-  claim result.before_load == rules.copy_blocking(@visits, own.priority, own.ready, own.load.start)
+  claim result.before_load == rules.copy_blocking(@visits, own.urgency, own.ready, own.load.start)
   claim result.before_compute
-    == rules.compute_blocking(@visits, own.priority, own.load.end, own.compute.start)
+    == rules.compute_blocking(@visits, own.urgency, own.load.end, own.compute.start)
   claim result.before_unload
-    == rules.copy_blocking(@visits, own.priority, own.compute.end, own.unload.start)
+    == rules.copy_blocking(@visits, own.urgency, own.compute.end, own.unload.start)
 
   blocking.suffered_by(@visits, @positions[job])
 }

@@ -14,6 +14,7 @@ pub data Visit {
   job: Size,  // A position in the list of jobs.
   task: Size,
   priority: Int,
+  urgency: Int,  // The most urgent priority of this job and all that depend on it.
   release: Ticks,
   loads_before_release: Size,  // How many visits had begun before that tick.
   ready: Ticks,                // The later of the release and the end of its sources' last unload.

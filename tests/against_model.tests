@@ -12,6 +12,7 @@ fn check_against_model(work: Workload) {
     visit = schedule.visit(job)
     expect (visit.job, visit.half, visit.skipped_code)
       == (job, expected.half, expected.skipped_code)
+    expect (visit.priority, visit.urgency) == (work.jobs[job].priority, expected.urgency)
     expect expected.ready == Int(visit.ready)
     expect pair(visit.load) == expected.load
     expect pair(visit.compute) == expected.compute

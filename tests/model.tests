@@ -9,6 +9,7 @@ pub type Stage = unloaded | loading | loaded | computing | computed | unloading 
 // last.
 pub data Progress {
   stage: Stage = :unloaded,
+  urgency: Int,
   ready: Int? = none,
   half: Int = 0,
   skipped_code: Bool = false,
@@ -30,7 +31,8 @@ type Model {
 
 // Returns what happened to each job, in the order that they were given.
 pub fn simulate_ticks(machine: Machine, tasks: [Task], jobs: [Job]) -> List<Progress> {
-  var model = Model { machine, tasks, jobs, progress: List.filled(jobs.size, Progress {}) }
+  progress = List.filled_by(jobs.size, number => Progress { urgency: urgency_of(jobs, number) })
+  var model = Model { machine, tasks, jobs, progress }
   while model.progress.any(job => job.stage != :done) {
     model.finish_phases()
     model.note_ready_jobs()
@@ -41,6 +43,19 @@ pub fn simulate_ticks(machine: Machine, tasks: [Task], jobs: [Job]) -> List<Prog
   }
 
   model.progress
+}
+
+// The most urgent priority of a job and all the jobs that read it, directly or through others.
+pub fn urgency_of(jobs: [Job], number: Size) -> Int {
+  var dependents = Set.of([number]), urgency = jobs[number].priority
+  for reader, job in jobs {
+    if job.sources.any(source => dependents.has(source)) {
+      dependents.add(reader)
+      urgency = min(urgency, job.priority)
+    }
+  }
+
+  urgency
 }
 
 fn Model.job_in(self, stage: Stage) -> Int? { @progress.find_where(job => job.stage == stage) }
@@ -73,7 +88,7 @@ fn Model.start_engine(edit self) {
   if @copying() is not none { return }
   finished = @job_in(:computed)
   if @most_urgent() is some(next) and @free_half(@jobs[next].task) is some(half) {
-    must_yield = finished is some(other) and @jobs[other].priority < @jobs[next].priority
+    must_yield = finished is some(other) and @progress[other].urgency < @progress[next].urgency
     if not must_yield {
       @start_load(next, half)
       return
@@ -89,7 +104,7 @@ fn Model.most_urgent(self) -> Int? {
   List
     .filled_by(@jobs.size, number => number)
     .filter(number => @progress[number].stage == :unloaded and @progress[number].ready is not none)
-    .map(number => (@jobs[number].priority, Int(@jobs[number].release), number))
+    .map(number => (@progress[number].urgency, Int(@jobs[number].release), number))
     .min()
     .map(best => best.2)
 }
@@ -125,7 +140,7 @@ fn Model.copy_of(self, bytes: Int) -> (Int, Int) {
 }
 
 fn Model.count_blocking(edit self) {
-  for number, job in @jobs {
+  for number in 0..@jobs.size {
     (phase, holder) = match @progress[number].stage {
       :unloaded if @progress[number].ready is not none => (0, @copying() else @job_in(:computing))
       :loaded => (1, @job_in(:computing))
@@ -134,6 +149,8 @@ fn Model.count_blocking(edit self) {
     }
 
     other = holder else panic("job {number} waits for nothing")
-    if @jobs[other].priority > job.priority { @progress[number].blocked[phase] += 1 }
+    if @progress[other].urgency > @progress[number].urgency {
+      @progress[number].blocked[phase] += 1
+    }
   }
 }

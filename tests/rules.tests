@@ -1,6 +1,8 @@
 // Checks the rules in NOTES.md on the timelines that a caller gets, with no model to compare with.
+// The model only says how urgent each job is.
 
 import overlap { Activity, Phase, Schedule }
+import ./model { urgency_of }
 import ./workloads { Workload, for_workloads }
 
 // The one entry that a job has for this phase.
@@ -76,7 +78,7 @@ test "no load passes over a more urgent job that's ready" (seed: u32) {
     for i, load in loads {
       for later in loads[i + 1..] {
         expect ready_at(work, copies, later.job) > load.span.start
-          or work.jobs[later.job].priority >= work.jobs[load.job].priority
+          or urgency_of(work.jobs, later.job) >= urgency_of(work.jobs, load.job)
       }
     }
   })
@@ -87,10 +89,10 @@ test "at most two less urgent jobs compute while a ready job waits for its turn"
     schedule = Schedule.new(work.machine, work.tasks, work.jobs)
     runs = schedule.processor_timeline()
     for i, run in runs {
-      job = work.jobs[run.job]
+      urgency = urgency_of(work.jobs, run.job)
       ready = ready_at(work, schedule.copy_timeline(), run.job)
       blockers = runs[..i].count(earlier => {
-        earlier.span.end > ready and work.jobs[earlier.job].priority > job.priority
+        earlier.span.end > ready and urgency_of(work.jobs, earlier.job) > urgency
       })
 
       expect blockers <= 2
@@ -107,7 +109,7 @@ test "all of the most urgent job's waiting is blocking, and none of the least's"
       blocked = schedule.blocking(visit.job).total()
       expect 0 <= blocked <= waiting
 
-      less_urgent = work.jobs.count(job => job.priority > visit.priority)
+      less_urgent = schedule.visits.count(other => other.urgency > visit.urgency)
       if less_urgent == 0 { expect blocked == 0 }
       if less_urgent == work.jobs.size - 1 { expect blocked == waiting }
     }

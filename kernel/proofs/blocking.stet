@@ -19,7 +19,7 @@ spec fn loads_before(visits: [Visit], tick: Int) -> Int {
 spec fn is_less_urgent(visits: [Visit], other: Int, position: Int) -> Bool {
   0 <= other < visits.size
     and 0 <= position < visits.size
-    and visits[other].priority > visits[position].priority
+    and visits[other].urgency > visits[position].urgency
 }
 
 spec fn ticks_within(from: Int, until: Int, start: Int, end: Int) -> Int {
@@ -52,7 +52,7 @@ proof fn who_blocks_a_load(visits: [Visit], position: Int, tick: Int) {
 
   require own.ready <= tick < own.load.start
 
-  claim Int(rules.copy_is_blocked(visits, own.priority, tick))
+  claim Int(rules.copy_is_blocked(visits, own.urgency, tick))
     == Int(is_less_urgent(visits, first, position) and holds_up_loads(visits, first, tick))
       + Int(is_less_urgent(visits, first + 1, position) and holds_up_loads(visits, first + 1, tick))
 
@@ -62,7 +62,7 @@ proof fn who_blocks_a_load(visits: [Visit], position: Int, tick: Int) {
   // The jobs before those two had left by the time it was ready. The jobs after them started to
   // load while this one was waiting, so they're at least as urgent.
   prove every i in 0..first { visits[i].unload.end <= own.ready }
-  prove every i in first + 2..position { visits[i].priority <= own.priority }
+  prove every i in first + 2..position { visits[i].urgency <= own.urgency }
 }
 
 proof fn count_before_load(visits: [Visit], position: Int, until: Int) {
@@ -74,7 +74,7 @@ proof fn count_before_load(visits: [Visit], position: Int, until: Int) {
   require own.ready <= until <= own.load.start
   decreases until
 
-  claim rules.copy_blocking(visits, own.priority, own.ready, until)
+  claim rules.copy_blocking(visits, own.urgency, own.ready, until)
     == ticks_held(visits, first, position, until) + ticks_held(visits, first + 1, position, until)
 
   if until > own.ready {
@@ -103,7 +103,7 @@ proof fn count_before_compute(visits: [Visit], position: Int, until: Int) {
   require own.load.end <= until <= own.compute.start
   decreases until
 
-  claim rules.compute_blocking(visits, own.priority, own.load.end, until)
+  claim rules.compute_blocking(visits, own.urgency, own.load.end, until)
     == if is_less_urgent(visits, position - 1, position) { until - own.load.end } else { 0 }
 
   if until > own.load.end { count_before_compute(visits, position, until - 1) }
@@ -113,7 +113,7 @@ proof fn who_blocks_an_unload(visits: [Visit], position: Int, tick: Int) {
   require is_planned(visits) and 0 <= position < visits.size
   require visits[position].compute.end <= tick < visits[position].unload.start
 
-  claim Int(rules.copy_is_blocked(visits, visits[position].priority, tick))
+  claim Int(rules.copy_is_blocked(visits, visits[position].urgency, tick))
     == Int(
       is_less_urgent(visits, position - 1, position)
         and rules.covers(visits[position - 1].unload, tick)
@@ -144,7 +144,7 @@ proof fn count_before_unload(visits: [Visit], position: Int, until: Int) {
   require from <= until <= own.unload.start
   decreases until
 
-  claim rules.copy_blocking(visits, own.priority, from, until) == by_previous + by_next
+  claim rules.copy_blocking(visits, own.urgency, from, until) == by_previous + by_next
 
   if until > from {
     count_before_unload(visits, position, until - 1)
