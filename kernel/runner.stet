@@ -91,6 +91,8 @@ pub fn run<E>(
     }
 
     if phase == :load {
+      // Jobs run out of the list's order, so the computer can't guess which it will read next.
+      if visits.get(position + 8) is some(soon) { jobs.prefetch(soon.job) }
       proof loading(plan, local, unloaded, written, loaded)
       local.load(visit, tasks[visit.task], jobs[visit.job], main)
     } else {

@@ -7,8 +7,9 @@ import ./workload { Job }
 pub fn of_each(jobs: [Job]) -> List<Int> {
   claim if rules.all_read_earlier_jobs(jobs) { rules.are_urgencies_of(result, jobs) }
 
-  var urgencies = jobs.map(job => job.priority)
+  var urgencies = List.filled(jobs.size, Int.max_value())
   for reader, job in reverse jobs {
+    urgencies[reader] = min(urgencies[reader], job.priority)
     for source in job.sources {
       urgencies[source] = min(urgencies[source], urgencies[reader])
     }

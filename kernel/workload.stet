@@ -52,7 +52,7 @@ pub Refusal is Shown {
 
 // The bytes of a job's own input and its sources' results. Until the job is known to fit, they may
 // be more than an Int can count.
-pub fn input_size(tasks: [Task], jobs: [Job], job: Job) -> i128 {
+pub inline fn input_size(tasks: [Task], jobs: [Job], job: Job) -> i128 {
   var size = i128(job.input.size)
   for source in job.sources { size += tasks[jobs[source].task].output_size }
   size
