@@ -1,5 +1,6 @@
 // A brain-signal recorder. An urgent spike detector shares the machine with a filter and a slow
-// power estimate, and each job analyzes 16 samples of one signal.
+// power estimate, and each job analyzes 16 samples of one signal. Then a chain of jobs decides
+// whether to stimulate.
 
 import overlap { Activity, Job, Machine, Report, Task, Work }
 
@@ -8,6 +9,8 @@ table Analysis | letter: Char | priority: Int {
   spikes       | 'S'          | 0
   filter       | 'F'          | 1
   power        | 'P'          | 2
+  detect       | 'D'          | 1
+  decide       | 'X'          | 0
 }
 
 const machine = Machine { half_size: 64, bytes_per_tick: 8, setup_ticks: 1 }
@@ -17,6 +20,8 @@ const tasks: List<Task> = [
   Task { code: List.filled(16, 90), output_size: 1, compute_ticks: 6 },
   Task { code: [1, 2, 3, 4, 4, 3, 2, 1], output_size: 4, compute_ticks: 9 },
   Task { code: List.filled_by(16, i => u8(1 + min(i, 15 - i))), output_size: 1, compute_ticks: 14 },
+  Task { code: List.filled(4, 30), output_size: 1, compute_ticks: 4 },
+  Task { code: [2], output_size: 1, compute_ticks: 2 },
 ]
 
 const signal: [u8] = [
@@ -28,11 +33,17 @@ fn job(analysis: Analysis, release: Size, from: Size) -> Job {
   Job { task: Int(analysis), priority: analysis.priority, release, input: signal[from..from + 16] }
 }
 
+// A later stage of a chain. It's released with its window, and waits for its sources by itself.
+fn stage(analysis: Analysis, sources: [Size]) -> Job {
+  Job { task: Int(analysis), priority: analysis.priority, release: 0, input: [], sources }
+}
+
 fn analyze(work: Work, edit output: [u8]) {
   match Analysis.all[work.task] {
-    :spikes => for i, sample in work.input { output[0] += u8(Int(sample > work.code[i])) }
+    :spikes | :detect => for i, sample in work.input { output[0] += u8(Int(sample > work.code[i])) }
     :filter => for i, edit mean in output { mean = weighted_mean(work.input[2 * i..], work.code) }
     :power => output[0] = weighted_mean(work.input, work.code)
+    :decide => output[0] = u8(Int(work.input[0] >= work.code[0]))
   }
 }
 
@@ -70,12 +81,14 @@ fn print_timelines(report: Report, jobs: [Job]) {
 }
 
 fn print_jobs(report: Report) {
-  Console.print("job  task    release  response  blocked  code     result")
+  Console.print("job  task    urgency  release  ready  response  blocked  code     result")
   for visit in report.schedule.visits {
     cells = [
       "{visit.job}".pad_end(3),
       Analysis.all[visit.task].name.pad_end(6),
+      "{visit.urgency}".pad_start(7),
       "{visit.release}".pad_start(7),
+      "{visit.ready}".pad_start(5),
       "{visit.response_ticks()}".pad_start(8),
       "{report.schedule.blocking(visit.job).total()}".pad_start(7),
       if visit.skipped_code { "skipped" } else { "loaded " },
@@ -86,18 +99,25 @@ fn print_jobs(report: Report) {
   }
 }
 
+fn show(jobs: [Job]) {
+  report = overlap.run(machine, tasks, jobs, analyze)
+  print_timelines(report, jobs)
+  Console.print("")
+  print_jobs(report)
+}
+
 fn main() {
-  jobs = [
+  show([
     job(:power, 0, 0),
     job(:filter, 1, 0),
     job(:filter, 2, 16),
     job(:spikes, 8, 0),
     job(:spikes, 44, 8),
     job(:spikes, 64, 16),
-  ]
+  ])
 
-  report = overlap.run(machine, tasks, jobs, analyze)
-  print_timelines(report, jobs)
-  Console.print("")
-  print_jobs(report)
+  Console.print(
+    "\nA chain: filter a window, detect spikes in that, and decide whether to stimulate."
+  )
+  show([job(:filter, 0, 16), stage(:detect, [0]), stage(:decide, [1]), job(:power, 0, 16)])
 }
