@@ -56,12 +56,21 @@ pub fn run<E>(
   }
 
   claim if succeeds {
+    rules.all_wait_for_their_sources(result.schedule.visits, jobs)
+  }
+
+  claim if succeeds { rules.run_at_their_urgencies(result.schedule.visits, jobs) }
+  claim if succeeds {
     Schedule.new(machine, tasks, jobs) returns planned and planned.visits == result.schedule.visits
   }
 
   // The program gets each job's own bytes, and each result is what it wrote for that job.
   claim before local_memory.call_program(work, output) {
     local_memory.is_fresh_start(work, output, tasks, jobs)
+  }
+
+  claim before local_memory.call_program(work, _) {
+    runner.has_its_sources_results(work, tasks, jobs)
   }
 
   claim if succeeds {

@@ -206,6 +206,9 @@ pub fn run_any_program(machine: Machine, tasks: [Task], jobs: [Job]) -> Report
   // The program is only ever given one job's own code and input, whole, and zeros for its output.
   claim before Processor.compute(work, output) { is_fresh_start(work, output, tasks, jobs) }
 
+  // The rest of that input is just what the program wrote for each of the job's sources.
+  claim before Processor.compute(work, _) { runner.has_its_sources_results(work, tasks, jobs) }
+
   // It's called once for each job, and that job's result is what it wrote.
   claim if succeeds { Processor.compute.calls.size == call_program.calls.size }
   claim if succeeds {

@@ -17,7 +17,7 @@ test "a job is freed once, by the last of its sources to be unloaded" {
   first = each(0, 1)
   expect held.record_unload(first, 10).is_empty()
   expect held.ready_at(2) is none
-  expect held.record_unload(1 - first, 20) == [9]
+  expect held.record_unload(1 - first, 20).map(freed => freed.arrival) == [9]
   expect held.ready_at(2) == 20
 }
 
@@ -25,8 +25,8 @@ test "one source frees all the readers that only wait for it" {
   jobs = [job([]), job([0]), job([0, 1]), job([0])]
   var held = HeldJobs.new(jobs)
   for number in 1..4 { expect held.hold(number, number) }
-  expect held.record_unload(0, 10) == [1, 3]
-  expect held.record_unload(1, 20) == [2]
+  expect held.record_unload(0, 10).map(freed => freed.arrival) == [1, 3]
+  expect held.record_unload(1, 20).map(freed => freed.arrival) == [2]
 }
 
 test "a job that's released after its sources were unloaded isn't held" {

@@ -6,6 +6,9 @@
 // So a job's readers are only let into the queue once the next job has been chosen, or can't be
 // chosen in time to do that.
 
+part proofs/planner
+
+import ./held_jobs
 import ./horizon
 import ./ready_queue { Offer, ReadyQueue }
 import ./rules
@@ -61,42 +64,25 @@ pub fn plan(machine: Machine, tasks: [Task], jobs: [Job]) -> List<Visit> fails R
   }
 
   claim if succeeds { rules.settles_its_choices(result) }
+  claim if succeeds { rules.all_wait_for_their_sources(result, jobs) }
+  claim if succeeds { rules.run_at_their_urgencies(result, jobs) }
 
   workload.check_jobs(machine, tasks, jobs)
 
   var planner = Planner {}, queue = ReadyQueue.new(jobs)
   planner.visits.reserve(jobs.size)
+  spec urgencies = queue.urgencies
   while planner.visits.size < jobs.size {
     // The rules hold for the visits so far, and none has passed over a job that's still queued.
-    invariant planner.is_valid() and identical(queue.jobs, jobs)
-    invariant queue.accepted == planner.visits.map(visit => visit.job)
-    invariant rules.are_of(planner.visits, jobs) and rules.loads_most_urgent_first(planner.visits)
-    invariant rules.all_take_their_time(planner.visits, machine, tasks, jobs)
-    invariant every number, job in jobs {
-      queue.accepted.has(number) or every visit in planner.visits {
-        rules.may_pass(visit, queue.urgencies[number], job.release)
-      }
-    }
-
-    // No load started late, for the jobs that have run or for those that are still queued.
-    invariant rules.all_load_promptly(planner.visits)
-    invariant every number, job in jobs {
-      queue.accepted.has(number) or every i in 0..planner.visits.size {
-        rules.loads_promptly(planner.visits, i, job.release)
-      }
-    }
-
-    // Nor was any tie settled the wrong way.
-    invariant rules.breaks_ties_by_arrival(planner.visits)
-    invariant rules.unloads_pass_only_less_urgent_loads(planner.visits)
+    invariant planner.is_valid() and identical(queue.jobs, jobs) and queue.urgencies == urgencies
+    invariant are_right_for(planner.visits, machine, tasks, jobs, urgencies)
+    invariant are_fair(planner.visits, jobs, urgencies)
     invariant rules.loads_pass_no_more_urgent_unload(planner.visits)
     invariant rules.picks_its_halves(planner.visits)
-    invariant every number, job in jobs {
-      queue.accepted.has(number) or every i, visit in planner.visits {
-        rules.wins_a_tie(visit, number, queue.urgencies[number], job.release, job.release)
-          and rules.unload_may_pass(planner.visits, i, queue.urgencies[number], job.release)
-      }
-    }
+
+    // The queue knows of every load, and of every unload but the last.
+    invariant queue.accepted == planner.visits.map(visit => visit.job)
+    invariant records(queue.held.unloaded_at, planner.visits, planner.visits.size - 1)
 
     // The queue counts loads by when it gave them out, which is when they started.
     invariant queue.accepted_at == planner.visits.map(visit => visit.load.start)
@@ -110,6 +96,7 @@ pub fn plan(machine: Machine, tasks: [Task], jobs: [Job]) -> List<Visit> fails R
 
     decreases left
 
+    spec before = planner.visits
     offer = planner.choose(edit queue)
     ready = queue.held.ready_at(offer.job) else panic("a job that's held isn't offered")
 
@@ -124,6 +111,12 @@ pub fn plan(machine: Machine, tasks: [Task], jobs: [Job]) -> List<Visit> fails R
       <= limit
     prove if rules.has_time_for(machine, tasks, jobs) { limit <= Int.max_value() }
     planner.place(machine, tasks[job.task], job, input_size, offer, ready)
+    proof still_right(
+      before, planner.visits, machine, tasks, jobs, urgencies, queue.held.unloaded_at,
+    )
+    proof still_fair(before, planner.visits, offer, jobs, urgencies)
+    proof still_yields_to_unloads(before, planner.visits, offer, jobs)
+    proof still_recorded(before, planner.visits, queue.held.unloaded_at)
 
     // If that load went ahead of an unload, the unload's time is now settled too.
     if planner.visits.get(planner.visits.size - 2) is some(previous)
@@ -132,11 +125,28 @@ pub fn plan(machine: Machine, tasks: [Task], jobs: [Job]) -> List<Visit> fails R
     }
   }
 
+  proof what_rightness_comes_to(planner.visits, machine, tasks, jobs, urgencies)
+  proof what_fairness_comes_to(planner.visits, jobs, urgencies)
   take planner.visits
 }
 
 // Chooses the next job to load. If the last job's unload goes first, the queue is told of it.
 fn Planner.choose(self, edit queue: ReadyQueue) -> Offer {
+  proved require @is_safe() and @engine_free == rules.room_at(@visits, @visits.size)
+  proved require @visits.size < queue.jobs.size and rules.are_of(@visits, queue.jobs)
+  proved require queue.accepted == @visits.map(visit => visit.job) and queue.now <= @engine_free
+  proved require records(queue.held.unloaded_at, @visits, @visits.size - 1)
+
+  claim never panics
+  claim queue.has_the_jobs_of(old queue) and queue.is_offering(result)
+  claim queue.accepted == old queue.accepted and queue.accepted_at == old queue.accepted_at
+  claim records(queue.held.unloaded_at, @visits, settled_by(@visits, result.at))
+  claim is_fair_offer(@visits, queue.jobs, queue.urgencies, result)
+  claim @engine_free <= result.at <= max(@end(), queue.jobs[result.job].release)
+  claim if @visits.last() is some(last) {
+    last.unload.end <= result.at or not unloads_first(last, result)
+  }
+
   var earliest = @engine_free
   if @visits.last() is some(last) {
     if queue.offer(earliest, last.unload.start) is some(offer) and not unloads_first(last, offer) {
@@ -148,6 +158,7 @@ fn Planner.choose(self, edit queue: ReadyQueue) -> Offer {
     earliest = last.unload.end
   }
 
+  proof some_job_is_clear(@visits, queue.jobs)
   queue.offer(earliest) else panic("the first job that's left has no source to wait for")
 }
 
@@ -186,22 +197,7 @@ fn Planner.place(
   claim if succeeds { @is_prompt() }
   claim if succeeds and rules.picks_its_halves(old @visits) { rules.picks_its_halves(@visits) }
 
-  // Of the earlier visits, only the last one's unload can change, and only by being pushed back.
-  claim if succeeds {
-    every i, before in old @visits {
-      @visits[i] == Visit { ..before, unload: @visits[i].unload }
-        and @visits[i].unload.ticks() == before.unload.ticks()
-    }
-  }
-
-  claim if succeeds {
-    every i in 0..old @visits.size - 1 { @visits[i] == (old @visits)[i] }
-  }
-
-  claim if succeeds and (old @visits).last() is some(before) {
-    unload = @visits[old @visits.size - 1].unload
-    if offer.at < before.unload.end { offer.at < unload.start } else { unload == before.unload }
-  }
+  claim if succeeds { extends(old @visits, @visits) }
 
   claim if succeeds and @visits.last() is some(added) {
     (added.job, added.load.start) == (offer.job, offer.at)
@@ -243,6 +239,8 @@ fn Planner.place(
     compute,
     unload,
   })
+
+  proof same_code_is_left(old @visits, @visits)
 }
 
 // The halves take turns, except that a job follows the last one into its half if that's free and

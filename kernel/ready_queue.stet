@@ -1,6 +1,7 @@
 // Holds the jobs that haven't been loaded, and offers the most urgent one that's ready.
 
 import ./held_jobs { HeldJobs }
+import ./rules
 import ./urgency
 import ./workload { Job, Ticks }
 
@@ -37,23 +38,32 @@ pub type ReadyQueue {
   }
   claim every i in 0..@released { @jobs[@arrivals[i].job].release <= @now }
 
-  // The heap has exactly the jobs that have been released and not accepted.
-  claim @waiting.size + @accepted.size == @released
+  // A released job is held just while it has a source to wait for.
+  claim identical(@held.jobs, @jobs) and @urgencies.size == @jobs.size
+  claim every i, arrival in @arrivals {
+    @held.arrival_of(arrival.job)
+      == if i < @released and not @held.is_clear(arrival.job) { some(i) } else { none }
+  }
+
+  // The heap has exactly the jobs that have been released, and neither held nor accepted.
+  claim @loads == @accepted.size and every job in @accepted { @held.is_clear(job) }
   claim is_heap(@waiting.items(), goes_before)
   claim @waiting.items().all_distinct(entry => entry.arrival)
   claim every entry in @waiting.items() {
     entry.arrival < @released
       and entry.urgency == @urgencies[@arrivals[entry.arrival].job]
-      and not @accepted.has(@arrivals[entry.arrival].job)
+      and @can_offer(@arrivals[entry.arrival].job)
   }
   claim every i in 0..@released {
-    @accepted.has(@arrivals[i].job) or any entry in @waiting.items() { entry.arrival == i }
+    if @can_offer(@arrivals[i].job) {
+      any entry in @waiting.items() { entry.arrival == i }
+    }
   }
   claim every i in @released..@arrivals.size { not @accepted.has(@arrivals[i].job) }
 
-  // No job is accepted between another's release and its joining the heap, so each count is right.
+  // No job is accepted between another's release and its being counted, so each count is right.
   claim @accepted_at.size == @accepted.size and every moment in @accepted_at { moment <= @now }
-  claim @released == 0
+  claim (@released == 0 and @loads == 0)
     or every i in @released..@arrivals.size { @jobs[@arrivals[i].job].release > @now }
   claim every i in 0..@released {
     is_count_before(
@@ -63,7 +73,10 @@ pub type ReadyQueue {
     )
   }
 
-pub fn ReadyQueue.new(jobs: [Job]) -> ReadyQueue {
+internal fn ReadyQueue.new(jobs: [Job]) -> ReadyQueue {
+  proved require rules.all_read_earlier_jobs(jobs)
+  claim rules.are_urgencies_of(result.urgencies, jobs)
+  claim every end in result.held.unloaded_at { end is none }
   claim result.accepted.is_empty() and identical(result.jobs, jobs) and result.now == 0
 
   var arrivals = List.filled_by(jobs.size, job => Arrival { job })
@@ -77,47 +90,46 @@ pub fn ReadyQueue.new(jobs: [Job]) -> ReadyQueue {
 // Moves time on to `earliest`, or further if no job is ready by then, and returns the most urgent
 // ready job without removing it. Returns none if no job is ready by `latest`.
 pub fn ReadyQueue.offer(edit self, earliest: Ticks, latest: Ticks = Int.max_value()) -> Offer? {
-  claim identical(@jobs, old @jobs) and identical(@accepted, old @accepted)
-  claim identical(@accepted_at, old @accepted_at)
-  claim if result is some(offer) {
-    offer.job < @jobs.size
-      and not @accepted.has(offer.job)
-      and @has_offer()
-      and @offered() == offer.job
-      and offer.at >= earliest
-      and offer.at >= @jobs[offer.job].release
-      and every number, job in @jobs {
-        @accepted.has(number)
-          or job.release > offer.at
-          or @urgencies[number] >= @urgencies[offer.job]
-      }
-  } else {
-    @accepted.size == @jobs.size and every number in 0..@jobs.size { @accepted.has(number) }
-  }
+  spec start = max(old @now, earliest)
 
+  claim @has_the_jobs_of(old self) and @held.unloaded_at == old @held.unloaded_at
+  claim identical(@accepted, old @accepted) and identical(@accepted_at, old @accepted_at)
   claim if result is some(offer) {
-    is_count_before(offer.loads_before_release, @accepted_at, @jobs[offer.job].release)
+    @is_offering(offer) and every number, job in @jobs {
+      if @can_offer(number) and job.release <= offer.at { @urgencies[number] >= offer.urgency }
+    }
+  } else {
+    every number, job in @jobs {
+      if @can_offer(number) { job.release > latest }
+    }
   }
 
   // Among jobs of its urgency, it's the first to arrive.
   claim if result is some(offer) {
-    every number, job in @jobs {
-      @accepted.has(number)
-        or number == offer.job
-        or @urgencies[number] != @urgencies[offer.job]
-        or arrives_before(@jobs, offer.job, number)
+    every number in 0..@jobs.size {
+      if @can_offer(number) and @urgencies[number] == offer.urgency {
+        number == offer.job or arrives_before(@jobs, offer.job, number)
+      }
     }
   }
 
   // Time moves no further than it has to.
-  claim if result is some(offer) {
-    @now == offer.at and every number, job in @jobs {
-      @accepted.has(number) or offer.at <= max(max(old @now, earliest), job.release)
-    }
+  claim start <= @now <= max(start, latest)
+  claim every number, job in @jobs {
+    if @can_offer(number) { @now <= max(start, job.release) }
   }
 
   @now = max(@now, earliest)
   while @released < @arrivals.size {
+    invariant every i in @released..@arrivals.size {
+      every moment in @accepted_at { moment < @jobs[@arrivals[i].job].release }
+    }
+
+    invariant start <= @now <= max(start, latest)
+    invariant every arrival in @arrivals {
+      if @can_offer(arrival.job) { @now <= max(start, @jobs[arrival.job].release) }
+    }
+
     number = @arrivals[@released].job
     job = @jobs[number]
     if job.release > @now and (job.release > latest or not @waiting.is_empty()) { break }
@@ -141,9 +153,12 @@ pub fn ReadyQueue.offer(edit self, earliest: Ticks, latest: Ticks = Int.max_valu
 }
 
 // Removes the job that was last offered.
-pub fn ReadyQueue.accept(edit self) {
+internal fn ReadyQueue.accept(edit self) {
   require @waiting.size > 0
-  claim identical(@jobs, old @jobs) and @now == old @now
+  proved require @accepted.size < @jobs.size
+  claim @has_the_jobs_of(old self)
+    and @held.unloaded_at == old @held.unloaded_at
+    and @now == old @now
   claim @accepted == old @accepted + [(old self).offered()]
   claim @accepted_at == old @accepted_at + [@now]
 
@@ -155,9 +170,51 @@ pub fn ReadyQueue.accept(edit self) {
 
 // Records when a job's unload ends, which lets its readers be offered. So the next offer mustn't be
 // for an earlier tick.
-pub fn ReadyQueue.record_unload(edit self, job: Size, end: Ticks) {
-  for arrival in @held.record_unload(job, end) {
-    @waiting.push(Waiting { urgency: @urgencies[@arrivals[arrival].job], arrival }, goes_before)
+internal fn ReadyQueue.record_unload(edit self, job: Size, end: Ticks) {
+  proved require job < @jobs.size
+  claim @has_the_jobs_of(old self) and @now == old @now
+  claim identical(@accepted, old @accepted) and identical(@accepted_at, old @accepted_at)
+  claim @held.unloaded_at == (old @held.unloaded_at).with_item_at(job, end)
+
+  freed = @held.record_unload(job, end)
+  prove every reader in freed {
+    any i, arrival in @arrivals {
+      arrival.job == reader.job and i == reader.arrival < @released
+    }
+  } by {
+    prove (old @held).arrival_of(reader.job) == reader.arrival and reader.job < @jobs.size
+    prove any arrival in @arrivals { arrival.job == reader.job }
+  }
+
+  prove every reader in freed {
+    reader.arrival < @released
+      and @arrivals[reader.arrival].job == reader.job
+      and not @accepted.has(reader.job)
+  }
+
+  for done, reader in freed {
+    invariant @waiting.items().all_distinct(entry => entry.arrival)
+    invariant every entry in @waiting.items() {
+      every i in done..freed.size { entry.arrival != freed[i].arrival }
+    }
+
+    invariant every i in 0..@released {
+      if (old self).can_offer(@arrivals[i].job) {
+        any entry in @waiting.items() { entry.arrival == i }
+      }
+    }
+
+    invariant every i in 0..done {
+      any entry in @waiting.items() { entry.arrival == freed[i].arrival }
+    }
+
+    @waiting.push(Waiting { urgency: @urgencies[reader.job], arrival: reader.arrival }, goes_before)
+  }
+
+  prove every i in 0..@released {
+    if @can_offer(@arrivals[i].job) and not (old self).can_offer(@arrivals[i].job) {
+      any reader in freed { reader.arrival == i }
+    }
   }
 }
 
@@ -166,16 +223,29 @@ pub spec fn is_count_before(count: Int, moments: [Ticks], release: Int) -> Bool 
   count <= moments.size and every i, moment in moments { (i < count) == (moment < release) }
 }
 
-spec fn arrives_before(jobs: [Job], a: Size, b: Size) -> Bool {
+pub spec fn arrives_before(jobs: [Job], a: Size, b: Size) -> Bool {
   a < jobs.size
     and b < jobs.size
     and (jobs[a].release < jobs[b].release or (jobs[a].release == jobs[b].release and a < b))
 }
 
-pub spec fn ReadyQueue.has_offer(self) -> Bool {
-  claim if result { @accepted.size < @jobs.size }
+pub spec fn ReadyQueue.has_the_jobs_of(self, other: ReadyQueue) -> Bool {
+  identical(@jobs, other.jobs) and @urgencies == other.urgencies
+}
 
+// Whether a job is still to be loaded, and has nothing to wait for but its release.
+pub spec fn ReadyQueue.can_offer(self, job: Size) -> Bool {
+  @held.is_clear(job) and not @accepted.has(job)
+}
+
+// Whether this is the offer that `accept` would take up, and its figures are right.
+pub spec fn ReadyQueue.is_offering(self, offer: Offer) -> Bool {
   @waiting.size > 0
+    and offer.job == @offered() < @jobs.size
+    and @can_offer(offer.job)
+    and offer.urgency == @urgencies[offer.job]
+    and offer.at == @now >= @jobs[offer.job].release
+    and is_count_before(offer.loads_before_release, @accepted_at, @jobs[offer.job].release)
 }
 
 pub spec fn ReadyQueue.offered(self) -> Size {

@@ -27,6 +27,30 @@ pub spec fn has_what_was_written(report: Report) -> Bool {
   }
 }
 
+// Whether these are as many bytes as a job's nth source writes, and they're in the job's input just
+// after its own and those of the sources that it names first.
+spec fn is_nth_result(
+  bytes: [u8],
+  n: Int,
+  input: [u8],
+  job: Job,
+  tasks: [Task],
+  jobs: [Job],
+) -> Bool {
+  0 <= n < job.sources.size
+    and bytes.size == rules.output_size_of(tasks, jobs, job.sources[n])
+    and appears_at(input, bytes, job.input.size + rules.results_size(tasks, jobs, job.sources[..n]))
+}
+
+// Whether the program has already run each of a job's sources, and the job is given what it wrote.
+pub spec fn has_its_sources_results(work: Work, tasks: [Task], jobs: [Job]) -> Bool {
+  jobs.get(work.job) is some(job) and every n, source in job.sources {
+    any call_program(earlier, output) returned _ {
+      earlier.job == source and is_nth_result(output, n, work.input, job, tasks, jobs)
+    }
+  }
+}
+
 // Every load, compute and unload takes effect in the order of its start, so `program` sees what
 // the real machine would have had in that half.
 pub fn run<E>(
@@ -44,6 +68,7 @@ pub fn run<E>(
   }
 
   claim before call_program(work, output) { is_fresh_start(work, output, tasks, jobs) }
+  claim before call_program(work, _) { has_its_sources_results(work, tasks, jobs) }
   claim if succeeds { ran_each_once(jobs) }
   claim if succeeds { has_what_was_written(result) }
 
@@ -63,13 +88,15 @@ pub fn run<E>(
   var local = LocalMemory.new(largest), main = MainMemory.new(jobs.size)
   var computed = 0
   spec var written: List<List<u8>> = []  // What each job has written, in the order that they ran.
+  spec var inputs: List<List<u8>> = []   // What each was loaded with, besides its code.
   spec plan = Plan { visits, tasks, jobs, half_size: largest }
   prove plan.is_valid()
   for number in 0..2 * visits.size {
     spec loaded = loads_among(visits, number)
     spec unloaded = number - loaded
 
-    invariant plan.is_in(local, unloaded, written, loaded)
+    invariant inputs.size == loaded and plan.is_in(local, unloaded, written, inputs)
+    invariant plan.are_inputs(inputs, written)
     invariant written.size == computed and records_the_calls(visits, written)
     invariant main.job_count() == jobs.size
     invariant has_results(main, visits, unloaded, written)
@@ -79,11 +106,13 @@ pub fn run<E>(
     visit = visits[position]
     starts_at = if phase == :load { visit.load.start } else { visit.unload.start }
     while visits.get(computed) is some(due) and due.compute.start <= starts_at {
-      invariant plan.is_in(local, unloaded, written, loaded)
+      invariant plan.is_in(local, unloaded, written, inputs)
+      invariant plan.are_inputs(inputs, written)
       invariant written.size == computed and records_the_calls(visits, written)
       invariant has_results(main, visits, unloaded, written)
 
-      proof computing(plan, local, unloaded, written, loaded)
+      proof computing(plan, local, unloaded, written, inputs)
+      proof what_a_job_sees(plan, written, inputs)
       input_size = Size(workload.input_size(tasks, jobs, jobs[due.job]))
       local.compute(due, tasks[due.task], input_size, program)
       spec written = written + [output_in(local.halves[due.half], tasks[due.task], input_size)]
@@ -93,10 +122,13 @@ pub fn run<E>(
     if phase == :load {
       // Jobs run out of the list's order, so the computer can't guess which it will read next.
       if visits.get(position + 8) is some(soon) { jobs.prefetch(soon.job) }
-      proof loading(plan, local, unloaded, written, loaded)
+      spec input = main.input_of(jobs[visit.job])
+      proof gathering(plan, main, unloaded, written, inputs)
+      proof loading(plan, local, unloaded, written, inputs, input)
       local.load(visit, tasks[visit.task], jobs[visit.job], main)
+      spec inputs = inputs + [input]
     } else {
-      proof unloading(plan, local, unloaded, written, loaded)
+      proof unloading(plan, local, unloaded, written, inputs)
       input_size = Size(workload.input_size(tasks, jobs, jobs[visit.job]))
       local.unload(visit, tasks[visit.task], input_size, edit main)
     }

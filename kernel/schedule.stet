@@ -33,6 +33,8 @@ pub fn Schedule.new(machine: Machine, tasks: [Task], jobs: [Job]) -> Schedule fa
     rules.all_take_their_time(result.visits, machine, tasks, jobs)
   }
 
+  claim if succeeds { rules.all_wait_for_their_sources(result.visits, jobs) }
+  claim if succeeds { rules.run_at_their_urgencies(result.visits, jobs) }
   claim if succeeds {
     every job in 0..jobs.size { result.visit(job).job == job }
   }

@@ -52,14 +52,19 @@ pub Refusal is Shown {
 
 // The bytes of a job's own input and its sources' results. Until the job is known to fit, they may
 // be more than an Int can count.
-pub inline fn input_size(tasks: [Task], jobs: [Job], job: Job) -> i128 {
+internal inline fn input_size(tasks: [Task], jobs: [Job], job: Job) -> i128 {
+  proved require rules.has_known_sources(tasks, jobs, job)
+  claim result == rules.input_size_of(tasks, jobs, job)
+
   var size = i128(job.input.size)
   for source in job.sources { size += tasks[jobs[source].task].output_size }
   size
 }
 
 // The bytes of a half that a job fills.
-pub fn footprint(tasks: [Task], jobs: [Job], job: Job) -> i128 {
+internal fn footprint(tasks: [Task], jobs: [Job], job: Job) -> i128 {
+  proved require job.task < tasks.size and rules.has_known_sources(tasks, jobs, job)
+
   task = tasks[job.task]
   input_size(tasks, jobs, job) + task.code.size + task.output_size
 }

@@ -2,6 +2,10 @@
 
 part of rules
 
+pub spec fn has_known_sources(tasks: [Task], jobs: [Job], job: Job) -> Bool {
+  every source in job.sources { source < jobs.size and jobs[source].task < tasks.size }
+}
+
 pub spec fn output_size_of(tasks: [Task], jobs: [Job], number: Size) -> Int {
   job = jobs.get(number) else return 0
   tasks.get(job.task)?.output_size else 0

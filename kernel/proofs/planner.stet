@@ -1,0 +1,325 @@
+// Why the planner's choices, one at a time, add up to a schedule that keeps the rules.
+
+part of planner
+
+// A job that competes for a load, and a tick by which it's ready.
+spec data Rival { job: Int, urgency: Int, release: Int, ready: Int }
+
+spec fn rival_of(visit: Visit) -> Rival {
+  Rival { job: visit.job, urgency: visit.urgency, release: visit.release, ready: visit.ready }
+}
+
+// Whether the load at this position started in good time, and was right not to be the rival's.
+spec fn is_fair_to(visits: [Visit], position: Int, rival: Rival) -> Bool {
+  require 0 <= position < visits.size
+
+  visit = visits[position]
+  rules.may_pass(visit, rival.urgency, rival.ready)
+    and (visit.job == rival.job
+      or rules.wins_a_tie(visit, rival.job, rival.urgency, rival.release, rival.ready))
+    and rules.loads_promptly(visits, position, rival.ready)
+    and rules.unload_may_pass(visits, position, rival.urgency, rival.ready)
+}
+
+// The same for an offer, before it's placed after these visits.
+spec fn offer_is_fair_to(visits: [Visit], offer: Offer, release: Int, rival: Rival) -> Bool {
+  earliest = max(rival.ready, rules.room_at(visits, visits.size))
+  (offer.urgency < rival.urgency
+      or (offer.urgency == rival.urgency
+        and (release < rival.release or (release == rival.release and offer.job <= rival.job))))
+    and if visits.last() is some(last) and last.unload.start < offer.at {
+      last.unload.start <= earliest
+        and offer.at <= max(earliest, last.unload.end)
+        and (rival.ready > last.unload.start or last.urgency < rival.urgency)
+    } else {
+      offer.at <= earliest
+    }
+}
+
+// Whether a job is still to be loaded, and these visits have made it ready by the rival's tick.
+spec fn is_queued(visits: [Visit], jobs: [Job], urgencies: [Int], rival: Rival) -> Bool {
+  0 <= rival.job < jobs.size == urgencies.size
+    and (rival.urgency, rival.release) == (urgencies[rival.job], jobs[rival.job].release)
+    and rival.release <= rival.ready
+    and is_left(visits, rival.job)
+    and every source in jobs[rival.job].sources {
+      any visit in visits { visit.job == source and visit.unload.end <= rival.ready }
+    }
+}
+
+// Every load was fair to each job that ran after it, and to each that's still queued.
+spec fn are_fair(visits: [Visit], jobs: [Job], urgencies: [Int]) -> Bool {
+  opaque
+
+  (every j, later in visits {
+    every i in 0..=j { is_fair_to(visits, i, rival_of(later)) }
+  })
+    and every rival: Rival {
+      if is_queued(visits, jobs, urgencies, rival) {
+        every i in 0..visits.size { is_fair_to(visits, i, rival) }
+      }
+    }
+}
+
+spec fn is_fair_offer(visits: [Visit], jobs: [Job], urgencies: [Int], offer: Offer) -> Bool {
+  opaque
+
+  offer.job < jobs.size and every rival: Rival {
+    if is_queued(visits, jobs, urgencies, rival) and rival.ready <= offer.at {
+      offer_is_fair_to(visits, offer, jobs[offer.job].release, rival)
+    }
+  }
+}
+
+// Whether `unloaded_at` has the ends of just the first `count` visits' unloads.
+spec fn records(unloaded_at: [Ticks?], visits: [Visit], count: Int) -> Bool {
+  count <= visits.size
+    and (every i in 0..count {
+      visits[i].job < unloaded_at.size and unloaded_at[visits[i].job] == visits[i].unload.end
+    })
+    and every job, end in unloaded_at {
+      end is none or any i in 0..count { visits[i].job == job }
+    }
+}
+
+// How many of the visits are sure to have been unloaded first, if a load starts at this tick.
+spec fn settled_by(visits: [Visit], tick: Int) -> Int {
+  if visits.last() is some(last) and tick < last.unload.end { visits.size - 1 } else { visits.size }
+}
+
+// Whether `after` has one more visit. Of the earlier visits, only the last one's unload can change,
+// and only by being pushed back behind the new load.
+spec fn extends(before: [Visit], after: [Visit]) -> Bool {
+  after.size == before.size + 1
+    and (every i in 0..before.size - 1 { after[i] == before[i] })
+    and if before.last() is some(last) {
+      unload = after[before.size - 1].unload
+      at = after[before.size].load.start
+      after[before.size - 1] == Visit { ..last, unload }
+        and unload.ticks() == last.unload.ticks()
+        and if at < last.unload.end {
+          at <= last.unload.start and at < unload.start
+        } else {
+          unload == last.unload
+        }
+    }
+}
+
+spec fn is_left(visits: [Visit], job: Int) -> Bool {
+  every visit in visits { visit.job != job }
+}
+
+// A job with no source left to load is always to be found, since each source is an earlier job.
+proof fn some_job_is_clear(visits: [Visit], jobs: [Job]) {
+  require rules.all_read_earlier_jobs(jobs) and visits.size < jobs.size
+
+  claim any number, job in jobs {
+    is_left(visits, number) and every source in job.sources { not is_left(visits, source) }
+  }
+
+  if not any number in 0..jobs.size { is_left(visits, number) } {
+    pigeonhole(range_list(0, jobs.size), number => number, visits.map(visit => Int(visit.job)))
+  }
+
+  prove every number in 0..jobs.size {
+    if is_left(visits, number) {
+      any first in 0..=number {
+        is_left(visits, first) and every earlier in 0..first { not is_left(visits, earlier) }
+      }
+    }
+  }
+}
+
+// Whether `after` adds a visit for this offer, and both keep the rules for sharing the machine.
+spec fn takes_up(before: [Visit], after: [Visit], offer: Offer, jobs: [Job]) -> Bool {
+  extends(before, after)
+    and rules.is_safe(before)
+    and rules.is_safe(after)
+    and offer.job < jobs.size
+    and after.last() is some(added)
+    and (added.job, added.urgency, added.load.start) == (offer.job, offer.urgency, offer.at)
+    and added.release == jobs[offer.job].release
+}
+
+proof fn fair_to_one_rival(
+  before: [Visit],
+  after: [Visit],
+  offer: Offer,
+  jobs: [Job],
+  urgencies: [Int],
+  rival: Rival,
+) {
+  require takes_up(before, after, offer, jobs)
+  require are_fair(before, jobs, urgencies) and is_fair_offer(before, jobs, urgencies, offer)
+  require rival.ready > offer.at or is_queued(before, jobs, urgencies, rival)
+
+  claim every i in 0..after.size { is_fair_to(after, i, rival) }
+
+  if rival.ready <= offer.at {
+    prove every i in 0..before.size { is_fair_to(before, i, rival) }
+    prove every i in 0..before.size { is_fair_to(after, i, rival) }
+    prove offer_is_fair_to(before, offer, jobs[offer.job].release, rival)
+    prove is_fair_to(after, before.size, rival)
+  }
+}
+
+proof fn still_fair(before: [Visit], after: [Visit], offer: Offer, jobs: [Job], urgencies: [Int]) {
+  require takes_up(before, after, offer, jobs)
+  require are_fair(before, jobs, urgencies) and is_fair_offer(before, jobs, urgencies, offer)
+  require is_queued(before, jobs, urgencies, rival_of(after[before.size]))
+
+  claim are_fair(after, jobs, urgencies)
+
+  fair_to_one_rival(before, after, offer, jobs, urgencies, rival_of(after[before.size]))
+  prove every j, later in before {
+    every i in 0..=j { is_fair_to(before, i, rival_of(later)) }
+  }
+
+  prove every j in 0..before.size {
+    every i in 0..=j { is_fair_to(after, i, rival_of(after[j])) }
+  }
+
+  // A job that reads an unload which is still to end isn't ready until after the new load starts.
+  prove every rival: Rival {
+    if is_queued(after, jobs, urgencies, rival) {
+      every i in 0..after.size { is_fair_to(after, i, rival) }
+    }
+  } by {
+    prove rival.ready > offer.at or is_queued(before, jobs, urgencies, rival)
+    fair_to_one_rival(before, after, offer, jobs, urgencies, rival)
+  }
+}
+
+proof fn what_fairness_comes_to(visits: [Visit], jobs: [Job], urgencies: [Int]) {
+  require are_fair(visits, jobs, urgencies) and visits.all_distinct(visit => visit.job)
+
+  claim rules.loads_most_urgent_first(visits) and rules.all_load_promptly(visits)
+  claim rules.breaks_ties_by_arrival(visits) and rules.unloads_pass_only_less_urgent_loads(visits)
+}
+
+// Each visit is for its own job, with the right times, urgency and tick of becoming ready.
+spec fn are_right_for(
+  visits: [Visit],
+  machine: Machine,
+  tasks: [Task],
+  jobs: [Job],
+  urgencies: [Int],
+) -> Bool {
+  opaque
+
+  claim if result { rules.are_of(visits, jobs) }
+
+  rules.are_of(visits, jobs)
+    and rules.all_take_their_time(visits, machine, tasks, jobs)
+    and rules.all_wait_for_their_sources(visits, jobs)
+    and every visit in visits { urgencies.get(visit.job) == visit.urgency }
+}
+
+proof fn still_right(
+  before: [Visit],
+  after: [Visit],
+  machine: Machine,
+  tasks: [Task],
+  jobs: [Job],
+  urgencies: [Int],
+  unloaded_at: [Ticks?],
+) {
+  require extends(before, after) and are_right_for(before, machine, tasks, jobs, urgencies)
+
+  spec added = after[before.size]
+
+  require added.job < jobs.size == urgencies.size and is_left(before, added.job)
+
+  spec job = jobs[added.job]
+
+  require (added.task, added.priority, added.release) == (job.task, job.priority, job.release)
+  require added.urgency == urgencies[added.job] and job.task < tasks.size
+  require rules.takes_its_time(
+    added,
+    machine,
+    tasks[job.task],
+    rules.input_size_of(tasks, jobs, job),
+  )
+  require records(unloaded_at, before, settled_by(before, added.load.start))
+  require held_jobs.is_ready_at(added.ready, job, unloaded_at)
+
+  claim are_right_for(after, machine, tasks, jobs, urgencies)
+  claim is_queued(before, jobs, urgencies, rival_of(added))
+
+  prove rules.all_take_their_time(after, machine, tasks, jobs) by {
+    prove rules.all_take_their_time(before, machine, tasks, jobs)
+  }
+
+  prove rules.all_wait_for_their_sources(before, jobs)
+  prove every position in 0..before.size {
+    rules.is_ready_after(after, position, jobs[after[position].job].sources)
+  }
+
+  prove rules.is_ready_after(after, before.size, job.sources)
+}
+
+proof fn what_rightness_comes_to(
+  visits: [Visit],
+  machine: Machine,
+  tasks: [Task],
+  jobs: [Job],
+  urgencies: [Int],
+) {
+  require are_right_for(visits, machine, tasks, jobs, urgencies) and visits.size == jobs.size
+  require rules.are_urgencies_of(urgencies, jobs)
+
+  claim rules.runs_each_once(visits, jobs) and rules.run_at_their_urgencies(visits, jobs)
+  claim rules.all_take_their_time(visits, machine, tasks, jobs)
+  claim rules.all_wait_for_their_sources(visits, jobs)
+
+  pigeonhole_in_range(visits, visit => visit.job, 0, jobs.size)
+  prove every visit in visits {
+    urgencies[visit.job] == visit.urgency and visit.priority == jobs[visit.job].priority
+  }
+}
+
+// The queue has to be told of an unload just if the new load went ahead of it.
+proof fn still_recorded(before: [Visit], after: [Visit], unloaded_at: [Ticks?]) {
+  require extends(before, after) and after.all_distinct(visit => visit.job)
+  require rules.is_safe(before) and every visit in after { visit.job < unloaded_at.size }
+
+  spec at = after[before.size].load.start
+
+  require records(unloaded_at, before, settled_by(before, at))
+
+  claim if after.get(after.size - 2) is some(previous) and at < previous.unload.start {
+    records(unloaded_at.with_item_at(previous.job, previous.unload.end), after, after.size - 1)
+  } else {
+    records(unloaded_at, after, after.size - 1)
+  }
+}
+
+proof fn still_yields_to_unloads(before: [Visit], after: [Visit], offer: Offer, jobs: [Job]) {
+  require takes_up(before, after, offer, jobs) and rules.loads_pass_no_more_urgent_unload(before)
+  require rules.all_compute_and_unload_promptly(before)
+  require if before.last() is some(last) {
+    last.unload.end <= offer.at or not unloads_first(last, offer)
+  }
+
+  claim rules.loads_pass_no_more_urgent_unload(after)
+}
+
+// Pushing an unload back changes nothing about whose code is where.
+proof fn same_code_is_left(before: [Visit], after: [Visit]) {
+  require after.size == before.size + 1 and rules.skips_just_the_code_that_is_there(before)
+  require every i, visit in before {
+    (after[i].half, after[i].task, after[i].skipped_code)
+      == (visit.half, visit.task, visit.skipped_code)
+  }
+
+  spec added = after[before.size]
+
+  require added.skipped_code == rules.left_code(before, added.half, added.task)
+
+  claim rules.skips_just_the_code_that_is_there(after)
+
+  prove every j, visit in after {
+    rules.left_code(after[..j], visit.half, visit.task)
+      == rules.left_code(before[..j], visit.half, visit.task)
+  }
+}
