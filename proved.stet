@@ -189,6 +189,64 @@ pub proof fn blocking_is_never_hidden(schedule: Schedule, position: Size) {
   }
 }
 
+pub proof fn no_job_loads_before_its_sources_are_unloaded(
+  machine: Machine,
+  tasks: [Task],
+  jobs: [Job],
+  reader: Size,
+  source: Size,
+) {
+  require rules.reads(jobs, reader, source)
+
+  claim if Schedule.new(machine, tasks, jobs) returns schedule {
+    schedule.visit(source).unload.end
+      <= schedule.visit(reader).ready
+      <= schedule.visit(reader).load.start
+  }
+}
+
+// Whether each of these jobs is read by the next.
+spec fn is_chain(jobs: [Job], chain: [Size]) -> Bool {
+  (every job in chain { job < jobs.size })
+    and every i in 1..chain.size { rules.reads(jobs, chain[i], chain[i - 1]) }
+}
+
+// However long a chain is, its first job is at least as urgent as its last one asked to be.
+pub proof fn an_urgent_reader_hurries_its_whole_chain(
+  machine: Machine,
+  tasks: [Task],
+  jobs: [Job],
+  chain: [Size],
+) {
+  require is_chain(jobs, chain) and chain.size > 0
+  decreases chain.size
+
+  claim if Schedule.new(machine, tasks, jobs) returns schedule {
+    schedule.visit(chain[0]).urgency <= jobs[chain[chain.size - 1]].priority
+  }
+
+  if chain.size > 1 {
+    an_urgent_reader_hurries_its_whole_chain(machine, tasks, jobs, chain[1..])
+  }
+}
+
+// So a caller that names no sources gets the rules in terms of its own releases and priorities.
+pub proof fn a_job_outside_any_chain_keeps_its_release_and_priority(
+  machine: Machine,
+  tasks: [Task],
+  jobs: [Job],
+  job: Size,
+) {
+  require job < jobs.size
+
+  claim if Schedule.new(machine, tasks, jobs) returns schedule {
+    (if jobs[job].sources.is_empty() { schedule.visit(job).ready == jobs[job].release })
+      and if every other in jobs { not other.sources.has(job) } {
+        schedule.visit(job).urgency == jobs[job].priority
+      }
+  }
+}
+
 pub data Crashed {}
 
 // A claim on `overlap.run` is only proved for the closures that this package passes it. A proof
