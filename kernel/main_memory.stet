@@ -37,10 +37,7 @@ pub proof fn results_grow(main: MainMemory, sources: [Size], count: Int) {
 
   claim main.results_of(sources[..count]).size <= main.results_of(sources).size
 
-  if count < sources.size {
-    results_grow(main, sources[..sources.size - 1], count)
-    prove sources[..sources.size - 1][..count] == sources[..count]
-  }
+  if count < sources.size { results_grow(main, sources[..sources.size - 1], count) }
 }
 
 // What a job's load would bring in now, besides its code.

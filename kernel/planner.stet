@@ -149,8 +149,17 @@ fn Planner.choose(self, edit queue: ReadyQueue) -> Offer {
 
   var earliest = @engine_free
   if @visits.last() is some(last) {
+    proof can_offer_each_rival(@visits, queue, last.unload.end - 1)
     if queue.offer(earliest, last.unload.start) is some(offer) and not unloads_first(last, offer) {
       return offer
+    }
+
+    // No job could have loaded sooner than that unload, or had the right to load instead.
+    prove every rival: Rival {
+      if is_queued(@visits, queue.jobs, queue.urgencies, rival)
+          and rival.ready <= last.unload.start {
+        max(rival.ready, @engine_free) == last.unload.start and last.urgency < rival.urgency
+      }
     }
 
     // A more urgent job may be ready by the end of the unload, so the choice is made again.
@@ -159,6 +168,7 @@ fn Planner.choose(self, edit queue: ReadyQueue) -> Offer {
   }
 
   proof some_job_is_clear(@visits, queue.jobs)
+  proof can_offer_each_rival(@visits, queue, Int.max_value())
   queue.offer(earliest) else panic("the first job that's left has no source to wait for")
 }
 

@@ -102,7 +102,6 @@ test "waiting for jobs that are at least as urgent isn't blocking" {
   expect Schedule.new(machine, tasks, jobs).blocking(2).total() == 0
 }
 
-// This is the example in NOTES.md's open question about blocking.
 test "a less urgent job that only takes up a half can delay a job without blocking it" {
   analyses = [
     Task { code: [], output_size: 40, compute_ticks: 100 },

@@ -12,6 +12,8 @@ internal fn of_each(jobs: [Job]) -> List<Int> {
   for reader, job in reverse jobs {
     // The jobs from `reader` on are finished, and have passed their urgency to their sources.
     invariant urgencies.size == jobs.size and are_passed_on(urgencies, jobs, reader)
+
+    // No job has been made more urgent without a reason.
     invariant are_explained(urgencies, jobs, reader)
 
     urgencies[reader] = min(urgencies[reader], job.priority)

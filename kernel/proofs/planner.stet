@@ -121,11 +121,25 @@ proof fn some_job_is_clear(visits: [Visit], jobs: [Job]) {
     pigeonhole(range_list(0, jobs.size), number => number, visits.map(visit => Int(visit.job)))
   }
 
+  // The first job that's left will do.
   prove every number in 0..jobs.size {
     if is_left(visits, number) {
       any first in 0..=number {
         is_left(visits, first) and every earlier in 0..first { not is_left(visits, earlier) }
       }
+    }
+  }
+}
+
+// The queue knows of each rival that's ready by a tick, if it knows of the unloads that end by
+// then.
+proof fn can_offer_each_rival(visits: [Visit], queue: ReadyQueue, tick: Int) {
+  require queue.accepted == visits.map(visit => visit.job)
+  require records(queue.held.unloaded_at, visits, settled_by(visits, tick))
+
+  claim every rival: Rival {
+    if is_queued(visits, queue.jobs, queue.urgencies, rival) and rival.ready <= tick {
+      queue.can_offer(rival.job)
     }
   }
 }
@@ -154,13 +168,6 @@ proof fn fair_to_one_rival(
   require rival.ready > offer.at or is_queued(before, jobs, urgencies, rival)
 
   claim every i in 0..after.size { is_fair_to(after, i, rival) }
-
-  if rival.ready <= offer.at {
-    prove every i in 0..before.size { is_fair_to(before, i, rival) }
-    prove every i in 0..before.size { is_fair_to(after, i, rival) }
-    prove offer_is_fair_to(before, offer, jobs[offer.job].release, rival)
-    prove is_fair_to(after, before.size, rival)
-  }
 }
 
 proof fn still_fair(before: [Visit], after: [Visit], offer: Offer, jobs: [Job], urgencies: [Int]) {
@@ -175,17 +182,12 @@ proof fn still_fair(before: [Visit], after: [Visit], offer: Offer, jobs: [Job], 
     every i in 0..=j { is_fair_to(before, i, rival_of(later)) }
   }
 
-  prove every j in 0..before.size {
-    every i in 0..=j { is_fair_to(after, i, rival_of(after[j])) }
-  }
-
   // A job that reads an unload which is still to end isn't ready until after the new load starts.
   prove every rival: Rival {
     if is_queued(after, jobs, urgencies, rival) {
       every i in 0..after.size { is_fair_to(after, i, rival) }
     }
   } by {
-    prove rival.ready > offer.at or is_queued(before, jobs, urgencies, rival)
     fair_to_one_rival(before, after, offer, jobs, urgencies, rival)
   }
 }
@@ -246,9 +248,7 @@ proof fn still_right(
   claim are_right_for(after, machine, tasks, jobs, urgencies)
   claim is_queued(before, jobs, urgencies, rival_of(added))
 
-  prove rules.all_take_their_time(after, machine, tasks, jobs) by {
-    prove rules.all_take_their_time(before, machine, tasks, jobs)
-  }
+  prove rules.all_take_their_time(after, machine, tasks, jobs)
 
   prove rules.all_wait_for_their_sources(before, jobs)
   prove every position in 0..before.size {
@@ -317,9 +317,4 @@ proof fn same_code_is_left(before: [Visit], after: [Visit]) {
   require added.skipped_code == rules.left_code(before, added.half, added.task)
 
   claim rules.skips_just_the_code_that_is_there(after)
-
-  prove every j, visit in after {
-    rules.left_code(after[..j], visit.half, visit.task)
-      == rules.left_code(before[..j], visit.half, visit.task)
-  }
 }

@@ -143,11 +143,7 @@ proof fn laying_out(main: MainMemory, sources: [Size], tasks: [Task], jobs: [Job
     )
   }
 
-  if sources.size > 0 {
-    spec earlier = sources[..sources.size - 1]
-    laying_out(main, earlier, tasks, jobs)
-    prove every n in 0..sources.size { sources[..n] == earlier[..n] }
-  }
+  if sources.size > 0 { laying_out(main, sources[..sources.size - 1], tasks, jobs) }
 }
 
 // When a job starts to load, what each of its sources wrote is in main memory.
@@ -165,6 +161,8 @@ proof fn gathering(plan: Plan, main: MainMemory, unloaded: Int, written: [[u8]],
   claim plan.are_inputs(inputs + [main.input_of(job)], written)
 
   prove rules.is_ready_after(plan.visits, inputs.size, job.sources)
+
+  // The sources' unloads ended before this load, so they aren't among those that are still to come.
   prove every source in job.sources {
     any i in 0..unloaded { plan.visits[i].job == source }
   }
@@ -173,8 +171,6 @@ proof fn gathering(plan: Plan, main: MainMemory, unloaded: Int, written: [[u8]],
   prove every n, source in job.sources {
     is_nth_result(main.result(source), n, main.input_of(job), job, plan.tasks, plan.jobs)
   }
-
-  prove plan.is_input_of(main.input_of(job), job, written)
 }
 
 // The next job to compute has the right input, and what it writes changes no job's input.
