@@ -33,11 +33,11 @@ fn main() {
 - **Time** is in ticks, of whatever length you like. A copy takes `setup_ticks` plus its bytes over
   `bytes_per_tick`, rounded up, and at least one tick. A compute takes its task's `compute_ticks`.
 - **A smaller priority is more urgent,** so a deadline works as one. No phase is interrupted, and a
-  loaded job is never thrown out. Jobs can be listed in any order, and are known by their positions.
+  loaded job is never thrown out. Jobs needn't be listed by release, and are known by their positions.
 - **A half holds** a job's code, input and output. Your closure gets those bytes from the half, with
   the output set to zeros. It can tell tasks apart by `work.task`.
-- **A workload is refused** before any job runs if a job names no task, if one doesn't fit in a half,
-  or if the schedule would outlast an Int.
+- **A workload is refused** before any job runs if a job names no task, names a source that isn't an
+  earlier job or doesn't fit in a half, or if the schedule would outlast an Int.
 
 | Call | What it returns |
 |-|-|
@@ -45,12 +45,30 @@ fn main() {
 | `report.result(job)` | The bytes that reached main memory |
 | `Schedule.new(machine, tasks, jobs)` | The schedule alone, without running anything |
 | `schedule.processor_timeline()`, `schedule.copy_timeline()` | What each unit did: the job, half, phase and span of each entry |
-| `schedule.visit(job)`, `schedule.visits` | A job's half, its three spans, and whether its code load was skipped |
+| `schedule.visit(job)`, `schedule.visits` | When a job was `ready`, its `urgency`, its half, its three spans, and whether its code load was skipped |
 | `schedule.blocking(job)` | The ticks that it waited on less urgent jobs before each phase, and their `total()` |
 
 NOTES.md says exactly what counts as blocking, and how ties are settled. **Blocking isn't all the
 delay that less urgent jobs cause.** One that only sits in the spare half can make a job later
 without blocking it, so check a deadline against `visit(job).response_ticks()`.
+
+## Chains
+A job can read the results of earlier jobs in the list, by naming their positions as its `sources`:
+
+```stet
+jobs = [
+  Job { task: filter, priority: 5, release: 0, input: window },
+  Job { task: detect, priority: 5, release: 0, input: [], sources: [0] },
+  Job { task: decide, priority: 1, release: 0, input: settings, sources: [1] },
+]
+```
+
+- **Its input** is its own `input`, and then each source's results in the order named. It all comes
+  in one load, and has to fit in a half. The results can still be read from the report.
+- **It's ready** at the later of its release and the end of its sources' last unload. Waiting for
+  them isn't blocking, but it's part of the response. So release every stage with its window, and the
+  last one's `response_ticks()` is the whole chain's time.
+- **Its urgency passes to its sources,** and to theirs. All three of these jobs run at urgency 1.
 
 ## The demo
 `stet build demo/main.stet -o tmp/demo && tmp/demo` runs a small brain-signal recorder. A small
@@ -64,13 +82,30 @@ half 0 copy  ppppp              ^^sssss        ^^         sss      ^^        sss
 half 1 copy       ffff                   ^^fff          ^^
        cpu                      FFFFFFFFF      FFFFFFFFF
 
-job  task    release  response  blocked  code     result
-0    power         0        21        0  loaded   [23]
-1    filter        1        29       14  loaded   [30, 35, 25, 14]
-3    spikes        8        28       15  loaded   [1]
-2    filter        2        43       15  skipped  [56, 43, 31, 23]
-4    spikes       44        12        1  skipped  [3]
-5    spikes       64        11        0  skipped  [3]
+job  task    urgency  release  ready  response  blocked  code     result
+0    power         2        0      0        21        0  loaded   [23]
+1    filter        1        1      1        29       14  loaded   [30, 35, 25, 14]
+3    spikes        0        8      8        28       15  loaded   [1]
+2    filter        1        2      2        43       15  skipped  [56, 43, 31, 23]
+4    spikes        0       44     44        12        1  skipped  [3]
+5    spikes        0       64     64        11        0  skipped  [3]
+```
+
+It then runs a chain, which filters a window, detects spikes in that, and decides whether to
+stimulate. The first two stages have priority 1, but run at the decision's 0.
+
+```text
+tick         0         10        20        30        40        50        60        70
+half 0 copy  ffff         ^^dd              ^^
+       cpu       FFFFFFFFF              DDDD
+half 1 copy      ppppp                  ^^    xx  ^^
+       cpu                PPPPPPPPPPPPPP        XX
+
+job  task    urgency  release  ready  response  blocked  code     result
+0    filter        0        0      0        15        0  loaded   [56, 43, 31, 23]
+3    power         2        0      0        29        0  loaded   [34]
+1    detect        0        0     15        33       10  loaded   [3]
+2    decide        0        0     33        39        0  loaded   [1]
 ```
 
 ## What's proved
@@ -78,26 +113,31 @@ The rules are written out in kernel/rules.stet and kernel/rules/, and the laws t
 are in proved.stet.
 
 **The schedule**
-- Every job is loaded, computed and unloaded exactly once, in that order, and not before its release.
+- Every job is loaded, computed and unloaded exactly once, in that order, and not before it's ready.
   Each copy lasts as long as its bytes need, and each compute as long as its task says.
+- A job is ready exactly at the later of its release and the end of its sources' last unload.
+- A job's urgency is the most urgent of its own priority and its readers' urgencies. So the first job
+  of any chain is at least as urgent as the last.
 - The copy engine never touches the half that the processor is using, and each of them does one
   thing at a time. The two timelines show exactly those phases, in order.
 - A job's unload ends before the next load into its half starts.
-- No load passes over a more urgent job that has been released. At most two less urgent jobs are in
-  local memory between a job's release and its own load.
+- No load passes over a more urgent job that's ready. At most two less urgent jobs are in local
+  memory between a job's becoming ready and its own load.
 - A code load is skipped exactly when the last job in that half was of the same task.
 - Ties are settled as NOTES.md says, and so is whether a job follows the last one into its half.
 - A job's `response_ticks()` run from its release to the end of its unload.
 
 **Nothing idles needlessly**
 - On each tick that a loaded job waits, the processor is busy. On each tick that results wait, the
-  copy engine is. On each tick that a released job waits, the engine is busy or both halves are full.
+  copy engine is. On each tick that a ready job waits, the engine is busy or both halves are full.
 - A load doesn't wait for the running job to finish. It starts as soon as that job is loaded, the
-  other half is free, and a job has been released.
+  other half is free, and a job is ready.
 
 **The bytes,** for jobs of any size, and whatever your closure writes
 - Your closure is only ever given one job's own code and input, whole, with an output of the right
   size that's all zeros. That includes a job whose code load was skipped.
+- That input is the job's own, followed by exactly what the closure wrote for each of its sources, in
+  the order named.
 - It's called in the order of the processor's timeline, and never again once it has failed.
 - If the run succeeds, the closure was called once for each job, and `report.result(job)` is exactly
   what it left in that job's output. The report's schedule is the one that `Schedule.new` gives.
@@ -105,14 +145,15 @@ are in proved.stet.
 **The blocking figures**
 - Each of a job's three figures equals a count of every tick of that wait, against every other job,
   by the definition in NOTES.md. `loads_before_release` is how many loads started before its release.
-- The total is never more than the job waited. It's 0 if no job is less urgent, and it's all of the
-  waiting if every other job is.
+- The total is never more than the job waited once it was ready. It's 0 if no job is less urgent, and
+  it's all of that waiting if every other job is.
 
 **Refusals**
-- A workload is accepted if each job names a task and fits in a half, and the last release plus the
-  time for all the jobs, one at a time and each loading its code, fits in an Int.
-- One with a job that names no task or doesn't fit is always refused, and the refusal names the first
-  such job, with the right numbers. No job of a refused workload runs.
+- A workload is accepted if each job names a task, reads only earlier jobs and fits in a half, and the
+  last release plus the time for all the jobs, one at a time and each loading its code, fits in an Int.
+- One with a job that names no task, has a bad source or doesn't fit is always refused. The refusal
+  names the first such job and its first fault in that order, with the right numbers. A size past the
+  largest Int is given as that Int. No job of a refused workload runs.
 - `Schedule.new` and `run` always end and never panic, unless your closure hangs or panics. `run`
   fails only with a refusal or your closure's failure. Reading a visit, a timeline, a job's blocking
   or its result never panics, if the job exists. Nor do `total()` and `response_ticks()`.
@@ -132,14 +173,17 @@ are in proved.stet.
 - **That a program in another project can say `must not panic`,** and still read a schedule.
 
 The tests also compare schedules and blocking with a plain kernel that steps through every tick
-(tests/model.tests). They compare results with each job run alone, for jobs of up to 256 KB.
+(tests/model.tests). They compare results with each job run alone, for jobs of up to 256 KB. Each
+generated workload is tried without sources and with them.
 
 A caller's own mistakes are checked at run time. `visit`, `blocking` and `result` panic if there's no
 such job, and so does building a Machine, a Task, a Job or a Blocking with numbers that are outside
 its type.
 
 ## Speed
-The kernel's work grows with the number of jobs and their bytes, and not with the number of ticks.
-It keeps all results in memory, and under 200 bytes for each job. On one core, a million jobs with
-256 bytes of input each ran in about 0.1 s, or 0.5 s when nearly all were waiting at once. To time it,
-run `stet build bench/main.stet -o tmp/bench && tmp/bench 1000000`.
+The kernel's work grows with the number of jobs, their sources and their bytes, and not with the
+number of ticks. It keeps all results in memory, and about 200 bytes for each job, or 300 for one
+that's waiting for a source. On one core, a million jobs with 256 bytes of input each ran in about
+0.1 s, or 0.5 s when nearly all were waiting at once. To time it, run
+`stet build bench/main.stet -o tmp/bench && tmp/bench 1000000`. A million jobs in one chain took
+0.3 s, and test/long_chains.stet runs such a chain and a job with 100,000 sources.

@@ -36,9 +36,10 @@ pub type Blocking = blocking.Blocking
 pub type Work = local_memory.Work
 pub type Report = runner.Report
 
-// Schedules the jobs, which may be in any order, and runs each of them. `program` stands for the
-// processor: it's called once for each job, and fills in an output that starts as zeros. If it
-// fails, the run ends with its failure. A workload that's refused never reaches it.
+// Schedules the jobs, which may be in any order that puts sources before their readers, and runs
+// each of them. `program` stands for the processor: it's called once for each job, and fills in an
+// output that starts as zeros. If it fails, the run ends with its failure. A workload that's
+// refused never reaches it.
 pub fn run<E>(
   machine: Machine,
   tasks: [Task],

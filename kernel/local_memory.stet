@@ -6,6 +6,7 @@ import ./visit { Half, Visit }
 import ./workload { Job, Task }
 
 // What a job can read while it computes. The bytes are those in its half, and not the originals.
+// `input` is the job's own, followed by its sources' results.
 pub data Work { job: Size, task: Size, code: [u8], input: [u8] }
 
 // Whether a program is given the whole of one job's code and its own input, then as many bytes as
