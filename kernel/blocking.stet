@@ -6,7 +6,6 @@
 
 part proofs/blocking
 
-import hint
 import ./rules
 import ./visit { Span, Visit }
 import ./workload { Ticks }
@@ -88,7 +87,6 @@ fn before_load(visits: [Visit], position: Size) -> Int {
 // How many loads started before a job was ready. It only takes a search if a source was late.
 fn loads_before_ready(visits: [Visit], visit: Visit) -> Size {
   if visit.ready == visit.release { return visit.loads_before_release }
-  hint.cold_path()  // Without this, a job with no sources takes nearly twice as long.
   visits.partition_point(other => other.load.start < visit.ready)
 }
 
