@@ -17,8 +17,8 @@
 5. Each new load goes to the most urgent ready job. A job is as urgent as the most urgent of itself
    and all the jobs that read it, directly or through others, whether or not they've been released.
 6. A code load is skipped when that half already holds the right code, and never otherwise.
-7. The blocking that's reported is what the job really suffered, as the rules below define it, and at
-   most two less urgent jobs compute between its becoming ready and its own turn.
+7. The blocking that's reported is what the job really suffered, as the rules below define it, and
+   at most two less urgent jobs compute between its becoming ready and its own turn.
 8. Neither the processor nor the copy engine is idle while it has something that it could do.
 9. A workload is refused only if a job names no task, names a source that isn't an earlier job or
    doesn't fit in a half, or if its schedule would outlast an Int.
@@ -30,7 +30,8 @@
   load.
 - A job that becomes ready on a tick can be chosen on that tick. Until then it takes no half, and
   holds nobody up.
-- Results go out as soon as the copy engine can take them, and don't wait for their half to be needed.
+- Results go out as soon as the copy engine can take them, and don't wait for their half to be
+  needed.
 - The first job gets half 0. A job follows the last one into its half if that half is free and has
   its code. Otherwise it gets the other half, so it never waits for a busy half to save a load.
 - "The right code" means the same task's. Two tasks with equal bytes don't share them.

@@ -33,7 +33,8 @@ fn main() {
 - **Time** is in ticks, of whatever length you like. A copy takes `setup_ticks` plus its bytes over
   `bytes_per_tick`, rounded up, and at least one tick. A compute takes its task's `compute_ticks`.
 - **A smaller priority is more urgent,** so a deadline works as one. No phase is interrupted, and a
-  loaded job is never thrown out. Jobs needn't be listed by release, and are known by their positions.
+  loaded job is never thrown out. Jobs needn't be listed by release, and are known by their
+  positions.
 - **A half holds** a job's code, input and output. Your closure gets those bytes from the half, with
   the output set to zeros. It can tell tasks apart by `work.task`.
 - **A workload is refused** before any job runs if a job names no task, names a source that isn't an
@@ -66,8 +67,8 @@ jobs = [
 - **Its input** is its own `input`, and then each source's results in the order named. It all comes
   in one load, and has to fit in a half. The results can still be read from the report.
 - **It's ready** at the later of its release and the end of its sources' last unload. Waiting for
-  them isn't blocking, but it's part of the response. So release every stage with its window, and the
-  last one's `response_ticks()` is the whole chain's time.
+  them isn't blocking, but it's part of the response. So release every stage with its window, and
+  the last one's `response_ticks()` is the whole chain's time.
 - **Its urgency passes to its sources,** and to theirs. All three of these jobs run at urgency 1.
 
 ## The demo
@@ -116,8 +117,8 @@ are in proved.stet.
 - Every job is loaded, computed and unloaded exactly once, in that order, and not before it's ready.
   Each copy lasts as long as its bytes need, and each compute as long as its task says.
 - A job is ready exactly at the later of its release and the end of its sources' last unload.
-- A job's urgency is the most urgent of its own priority and its readers' urgencies. So the first job
-  of any chain is at least as urgent as the last.
+- A job's urgency is the most urgent of its own priority and its readers' urgencies. So the first
+  job of any chain is at least as urgent as the last.
 - The copy engine never touches the half that the processor is using, and each of them does one
   thing at a time. The two timelines show exactly those phases, in order.
 - A job's unload ends before the next load into its half starts.
@@ -136,24 +137,26 @@ are in proved.stet.
 **The bytes,** for jobs of any size, and whatever your closure writes
 - Your closure is only ever given one job's own code and input, whole, with an output of the right
   size that's all zeros. That includes a job whose code load was skipped.
-- That input is the job's own, followed by exactly what the closure wrote for each of its sources, in
-  the order named.
+- That input is the job's own, followed by exactly what the closure wrote for each of its sources,
+  in the order named.
 - It's called in the order of the processor's timeline, and never again once it has failed.
 - If the run succeeds, the closure was called once for each job, and `report.result(job)` is exactly
   what it left in that job's output. The report's schedule is the one that `Schedule.new` gives.
 
 **The blocking figures**
 - Each of a job's three figures equals a count of every tick of that wait, against every other job,
-  by the definition in NOTES.md. `loads_before_release` is how many loads started before its release.
-- The total is never more than the job waited once it was ready. It's 0 if no job is less urgent, and
-  it's all of that waiting if every other job is.
+  by the definition in NOTES.md. `loads_before_release` is how many loads started before its
+  release.
+- The total is never more than the job waited once it was ready. It's 0 if no job is less urgent,
+  and it's all of that waiting if every other job is.
 
 **Refusals**
-- A workload is accepted if each job names a task, reads only earlier jobs and fits in a half, and the
-  last release plus the time for all the jobs, one at a time and each loading its code, fits in an Int.
+- A workload is accepted if each job names a task, reads only earlier jobs and fits in a half, and
+  the last release plus the time for all the jobs, one at a time and each loading its code, fits in
+  an Int.
 - One with a job that names no task, has a bad source or doesn't fit is always refused. The refusal
-  names the first such job and its first fault in that order, with the right numbers. A size past the
-  largest Int is given as that Int. No job of a refused workload runs.
+  names the first such job and its first fault in that order, with the right numbers. A size past
+  the largest Int is given as that Int. No job of a refused workload runs.
 - `Schedule.new` and `run` always end and never panic, unless your closure hangs or panics. `run`
   fails only with a refusal or your closure's failure. Reading a visit, a timeline, a job's blocking
   or its result never panics, if the job exists. Nor do `total()` and `response_ticks()`.
@@ -163,8 +166,8 @@ are in proved.stet.
   for the computer that's simulating it. The program then stops, unless the run is inside
   `tasks.isolated`.
 - They rest on the claims of Stet's own library, such as those of its heap and its sort.
-- Stet proves `run` for each closure that it's given. Here that includes one that calls a port, which
-  may write anything or fail, and so stands for yours.
+- Stet proves `run` for each closure that it's given. Here that includes one that calls a port,
+  which may write anything or fail, and so stands for yours.
 
 ## What's only tested
 - **The very end of the clock.** Past the bound above, a workload is accepted just when its real

@@ -18,7 +18,7 @@ import lab/overlap { Job, Machine, Schedule, Task }
 fn print_figures(machine: Machine, tasks: [Task], jobs: [Job]) {
   schedule = Schedule.new(machine, tasks, jobs)
   for job in 0..jobs.size {
-    Console.print("ready at {schedule.visit(job).ready}, with urgency {schedule.visit(job).urgency}")
+    Console.print("ready at {schedule.visit(job).ready}, urgency {schedule.visit(job).urgency}")
     Console.print("took {schedule.visit(job).response_ticks()}")
     Console.print("blocked for {schedule.blocking(job).total()}")
   }

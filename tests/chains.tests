@@ -61,7 +61,7 @@ test "a reader that's released after its source's unload is ready at its release
   expect (reader.ready, shown(reader.load), reader.response_ticks()) == (50, "50-58", 14)
 }
 
-test "a load that pushes back a source's unload makes its reader ready later, but doesn't block it" {
+test "pushing back a source's unload makes its reader ready later, but doesn't block it" {
   schedule = Schedule.new(machine, tasks, [
     job(f, input: "abcd"),
     job(d, [0], input: "\t"),
