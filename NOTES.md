@@ -1,9 +1,11 @@
 # Notes
 
 ## Open questions
-- **Is a new kind of refusal an acceptable edit for old callers?** Callers that name no sources are
-  meant to need no edits. But a bad source is a new case of `Refusal`, so a `match` that lists every
-  case needs one more arm. A `Visit` that's built by hand needs its two new fields too.
+- **What should happen when two tasks have the same code name but different bytes?** The ticket says
+  that they count as having the same code, but then a job would run another task's bytes, against
+  rule 1. Refusing the workload would break rule 9. So it runs, and those two are treated as having
+  different code: neither skips its load after the other, or follows it into its half. Nothing
+  reports the mismatch, apart from the loads in the schedule. Would you rather have it refused?
 
 ## What must always hold
 1. A job computes only after all its bytes have loaded. It sees its own code, and its own input
@@ -34,7 +36,11 @@
   needed.
 - The first job gets half 0. A job follows the last one into its half if that half is free and has
   its code. Otherwise it gets the other half, so it never waits for a busy half to save a load.
-- "The right code" means the same task's. Two tasks with equal bytes don't share them.
+- "The right code" means the same task's, or that of a task with the same code name and the same
+  bytes. Names are compared exactly, and an empty one is none. A task with no name shares with no
+  other, even if their bytes are equal.
+- A name only saves loads. A job keeps its own task, output size and compute time, its code counts
+  toward fitting in a half even if it's skipped, and names play no part in which job loads next.
 - A source's results come from main memory in the reader's one load, even if they're still in that
   half. They count toward its time and toward fitting in a half, once for each time they're named.
 - Blocking is each tick that a job waits for a strictly less urgent one, from when it's ready until
@@ -48,3 +54,5 @@
 - If a job needs more bytes than an Int can count, its refusal gives the largest Int, and says that
   it needs "at least" that many.
 - Main memory has no size, so no workload is refused for the total size of its results.
+- A new feature may need a small edit from a caller that lists every kind of refusal or builds a
+  `Visit` by hand, but from no other.
