@@ -67,6 +67,16 @@ pub spec fn counts_loads_before_release(visits: [Visit]) -> Bool {
   }
 }
 
+// Whether a job of one task can use the code that a job of the other left behind.
+pub spec fn share_code(tasks: [Task], a: Size, b: Size) -> Bool {
+  a == b
+    or (tasks.get(a) is some(one)
+      and tasks.get(b) is some(other)
+      and one.code_name != ""
+      and one.code_name == other.code_name
+      and one.code == other.code)
+}
+
 // Whether the last of these visits to use a half left this task's code there.
 pub spec fn left_code(visits: [Visit], half: Int, task: Int) -> Bool {
   any i in 0..visits.size {

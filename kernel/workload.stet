@@ -13,7 +13,12 @@ pub data Machine {
 }
 
 // A program that jobs run. Jobs of the same task share its code.
-pub data Task { code: List<u8>, output_size: Size, compute_ticks: Positive }
+pub data Task {
+  code: List<u8>,
+  output_size: Size,
+  compute_ticks: Positive,
+  code_name: Text = "",  // Tasks with the same name and the same code share it. Empty is no name.
+}
 
 // One run of a task on one input.
 pub data Job {
