@@ -62,6 +62,11 @@ pub fn run<E>(
 
   claim if succeeds { rules.run_at_their_urgencies(result.schedule.visits, jobs) }
   claim if succeeds {
+    rules.skips_just_the_code_that_is_there(result.schedule.visits, tasks)
+  }
+
+  claim if succeeds { rules.picks_its_halves(result.schedule.visits, tasks) }
+  claim if succeeds {
     Schedule.new(machine, tasks, jobs) returns planned and planned.visits == result.schedule.visits
   }
 

@@ -8,6 +8,7 @@
 
 part proofs/planner
 
+import ./code_ids
 import ./held_jobs
 import ./horizon
 import ./ready_queue { Offer, ReadyQueue }
@@ -18,7 +19,7 @@ import ./workload { Job, Machine, Positive, Refusal, Task, Ticks }
 type Planner {
   visits: List<Visit> = [],
   engine_free: Ticks = 0,  // When every copy has ended, apart from the last job's unload.
-  code_in: [Size?; 2] = [none, none],  // The task whose code each half holds.
+  code_in: [Size?; 2] = [none, none],  // The id of the code that each half holds.
 }
 
 spec fn Planner.is_safe(self) -> Bool {
@@ -27,10 +28,10 @@ spec fn Planner.is_safe(self) -> Bool {
     and if @visits.last() is some(last) { last.load.end <= @engine_free <= last.unload.start }
 }
 
-spec fn Planner.tracks_its_code(self) -> Bool {
-  rules.skips_just_the_code_that_is_there(@visits) and every half in 0..2 {
-    every task: Size {
-      (@code_in[half] == task) == rules.left_code(@visits, half, task)
+spec fn Planner.tracks_its_code(self, tasks: [Task], ids: [Size]) -> Bool {
+  rules.skips_just_the_code_that_is_there(@visits, tasks) and every half in 0..2 {
+    every task, id in ids {
+      (@code_in[half] == id) == rules.left_code(@visits, tasks, half, task)
     }
   }
 }
@@ -40,7 +41,9 @@ spec fn Planner.is_prompt(self) -> Bool {
     and @engine_free == rules.room_at(@visits, @visits.size)
 }
 
-spec fn Planner.is_valid(self) -> Bool { @is_safe() and @tracks_its_code() and @is_prompt() }
+spec fn Planner.is_valid(self, tasks: [Task], ids: [Size]) -> Bool {
+  @is_safe() and @tracks_its_code(tasks, ids) and @is_prompt()
+}
 
 spec fn Planner.end(self) -> Int { @visits.last()?.unload.end else 0 }
 
@@ -51,7 +54,7 @@ pub fn plan(machine: Machine, tasks: [Task], jobs: [Job]) -> List<Visit> fails R
   claim if succeeds { rules.all_fit(machine, tasks, jobs) }
   claim if fails refusal { rules.justifies(refusal, machine, tasks, jobs) }
   claim if succeeds {
-    rules.is_safe(result) and rules.skips_just_the_code_that_is_there(result)
+    rules.is_safe(result) and rules.skips_just_the_code_that_is_there(result, tasks)
   }
 
   claim if succeeds { rules.all_take_their_time(result, machine, tasks, jobs) }
@@ -63,22 +66,27 @@ pub fn plan(machine: Machine, tasks: [Task], jobs: [Job]) -> List<Visit> fails R
     rules.is_prompt(result) and rules.counts_loads_before_release(result)
   }
 
-  claim if succeeds { rules.settles_its_choices(result) }
+  claim if succeeds {
+    rules.settles_its_ties(result) and rules.picks_its_halves(result, tasks)
+  }
+
   claim if succeeds { rules.all_wait_for_their_sources(result, jobs) }
   claim if succeeds { rules.run_at_their_urgencies(result, jobs) }
 
   workload.check_jobs(machine, tasks, jobs)
 
+  ids = code_ids.of_each(tasks)
   var planner = Planner {}, queue = ReadyQueue.new(jobs)
   planner.visits.reserve(jobs.size)
   spec urgencies = queue.urgencies
   while planner.visits.size < jobs.size {
     // The rules hold for the visits so far, and none has passed over a job that's still queued.
-    invariant planner.is_valid() and identical(queue.jobs, jobs) and queue.urgencies == urgencies
+    invariant planner.is_valid(tasks, ids)
+    invariant identical(queue.jobs, jobs) and queue.urgencies == urgencies
     invariant are_right_for(planner.visits, machine, tasks, jobs, urgencies)
     invariant are_fair(planner.visits, jobs, urgencies)
     invariant rules.loads_pass_no_more_urgent_unload(planner.visits)
-    invariant rules.picks_its_halves(planner.visits)
+    invariant rules.picks_its_halves(planner.visits, tasks)
 
     // The queue knows of every load, and of every unload but the last.
     invariant queue.accepted == planner.visits.map(visit => visit.job)
@@ -110,7 +118,7 @@ pub fn plan(machine: Machine, tasks: [Task], jobs: [Job]) -> List<Visit> fails R
     prove max(planner.end(), offer.at) + rules.ticks_of(machine, tasks[job.task], input_size)
       <= limit
     prove if rules.has_time_for(machine, tasks, jobs) { limit <= Int.max_value() }
-    planner.place(machine, tasks[job.task], job, input_size, offer, ready)
+    planner.place(machine, tasks, ids, job, input_size, offer, ready)
     proof still_right(
       before, planner.visits, machine, tasks, jobs, urgencies, queue.held.unloaded_at,
     )
@@ -183,19 +191,23 @@ fn unloads_first(last: Visit, next: Offer) -> Bool {
 fn Planner.place(
   edit self,
   machine: Machine,
-  task: Task,
+  tasks: [Task],
+  ids: [Size],
   job: Job,
   input_size: Size,
   offer: Offer,
   ready: Ticks,
 ) fails Refusal {
-  proved require @is_valid() and offer.at >= @engine_free and offer.at >= ready >= job.release
-  proved require rules.bytes_of(task, input_size) <= machine.half_size
+  proved require code_ids.are_for(ids, tasks) and job.task < tasks.size
+  proved require @is_valid(tasks, ids)
+    and offer.at >= @engine_free
+    and offer.at >= ready >= job.release
+  proved require rules.bytes_of(tasks[job.task], input_size) <= machine.half_size
   proved require if @visits.last() is some(last) {
     not last.unload.start < offer.at < last.unload.end
   }
 
-  spec deadline = max(old @end(), offer.at) + rules.ticks_of(machine, task, input_size)
+  spec deadline = max(old @end(), offer.at) + rules.ticks_of(machine, tasks[job.task], input_size)
 
   // The job adds no more time than it would take alone, and only a lack of ticks can stop it.
   claim if succeeds { @end() <= deadline and offer.at <= @engine_free }
@@ -203,9 +215,11 @@ fn Planner.place(
 
   // These are the parts of `is_valid`. As one claim, they take too long to prove.
   claim if succeeds { @is_safe() and @visits.size == old @visits.size + 1 }
-  claim if succeeds { @tracks_its_code() }
+  claim if succeeds { @tracks_its_code(tasks, ids) }
   claim if succeeds { @is_prompt() }
-  claim if succeeds and rules.picks_its_halves(old @visits) { rules.picks_its_halves(@visits) }
+  claim if succeeds and rules.picks_its_halves(old @visits, tasks) {
+    rules.picks_its_halves(@visits, tasks)
+  }
 
   claim if succeeds { extends(old @visits, @visits) }
 
@@ -214,11 +228,13 @@ fn Planner.place(
       and (added.task, added.priority, added.release) == (job.task, job.priority, job.release)
       and (added.urgency, added.ready) == (offer.urgency, ready)
       and added.loads_before_release == offer.loads_before_release
-      and rules.takes_its_time(added, machine, task, input_size)
+      and rules.takes_its_time(added, machine, tasks[job.task], input_size)
   }
 
-  half = @half_for(job, offer.at)
-  skipped_code = @code_in[half] == job.task
+  task = tasks[job.task]
+  code_id = ids[job.task]
+  half = @half_for(code_id, offer.at)
+  skipped_code = @code_in[half] == code_id
   code_size = if skipped_code { 0 } else { task.code.size }
   load = copy_span(machine, offer.at, code_size + input_size)
 
@@ -234,7 +250,7 @@ fn Planner.place(
   compute = span(max(load.end, processor_free), task.compute_ticks)
   unload = copy_span(machine, max(compute.end, engine_free), task.output_size)
   @engine_free = engine_free
-  @code_in[half] = job.task
+  @code_in[half] = code_id
   @visits.push(Visit {
     job: offer.job,
     task: job.task,
@@ -250,14 +266,14 @@ fn Planner.place(
     unload,
   })
 
-  proof same_code_is_left(old @visits, @visits)
+  proof same_code_is_left(old @visits, @visits, tasks)
 }
 
 // The halves take turns, except that a job follows the last one into its half if that's free and
 // holds the right code.
-fn Planner.half_for(self, job: Job, at: Ticks) -> Half {
+fn Planner.half_for(self, code_id: Size, at: Ticks) -> Half {
   last = @visits.last() else return 0
-  if last.unload.end <= at and last.task == job.task { last.half } else { 1 - last.half }
+  if last.unload.end <= at and @code_in[last.half] == code_id { last.half } else { 1 - last.half }
 }
 
 fn copy_span(machine: Machine, start: Ticks, bytes: Size) -> Span fails Refusal {

@@ -78,17 +78,17 @@ pub spec fn share_code(tasks: [Task], a: Size, b: Size) -> Bool {
 }
 
 // Whether the last of these visits to use a half left this task's code there.
-pub spec fn left_code(visits: [Visit], half: Int, task: Int) -> Bool {
+pub spec fn left_code(visits: [Visit], tasks: [Task], half: Int, task: Size) -> Bool {
   any i in 0..visits.size {
     visits[i].half == half
-      and visits[i].task == task
+      and share_code(tasks, visits[i].task, task)
       and every k in i + 1..visits.size { visits[k].half != half }
   }
 }
 
-pub spec fn skips_just_the_code_that_is_there(visits: [Visit]) -> Bool {
+pub spec fn skips_just_the_code_that_is_there(visits: [Visit], tasks: [Task]) -> Bool {
   every j, visit in visits {
-    visit.skipped_code == left_code(visits[..j], visit.half, visit.task)
+    visit.skipped_code == left_code(visits[..j], tasks, visit.half, visit.task)
   }
 }
 

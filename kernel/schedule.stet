@@ -15,14 +15,13 @@ pub type Schedule {
     and every visit in @visits { visit.job < @visits.size }
   claim rules.is_safe(@visits)
   claim rules.loads_most_urgent_first(@visits)
-  claim rules.skips_just_the_code_that_is_there(@visits)
   claim rules.is_prompt(@visits)
-  claim rules.settles_its_choices(@visits)
+  claim rules.settles_its_ties(@visits)
   claim rules.counts_loads_before_release(@visits)
   claim @positions.size == @visits.size
     and every job, position in @positions { @visits.get(position)?.job == job }
 
-// Works out the timing alone. It moves no bytes, and only looks at how many there are.
+// Works out the timing alone. It moves no bytes, and reads none but the code of tasks with names.
 pub fn Schedule.new(machine: Machine, tasks: [Task], jobs: [Job]) -> Schedule fails Refusal {
   claim never panics
   claim terminates
@@ -35,6 +34,11 @@ pub fn Schedule.new(machine: Machine, tasks: [Task], jobs: [Job]) -> Schedule fa
 
   claim if succeeds { rules.all_wait_for_their_sources(result.visits, jobs) }
   claim if succeeds { rules.run_at_their_urgencies(result.visits, jobs) }
+  claim if succeeds {
+    rules.skips_just_the_code_that_is_there(result.visits, tasks)
+  }
+
+  claim if succeeds { rules.picks_its_halves(result.visits, tasks) }
   claim if succeeds {
     every job in 0..jobs.size { result.visit(job).job == job }
   }

@@ -305,8 +305,8 @@ proof fn still_yields_to_unloads(before: [Visit], after: [Visit], offer: Offer, 
 }
 
 // Pushing an unload back changes nothing about whose code is where.
-proof fn same_code_is_left(before: [Visit], after: [Visit]) {
-  require after.size == before.size + 1 and rules.skips_just_the_code_that_is_there(before)
+proof fn same_code_is_left(before: [Visit], after: [Visit], tasks: [Task]) {
+  require after.size == before.size + 1 and rules.skips_just_the_code_that_is_there(before, tasks)
   require every i, visit in before {
     (after[i].half, after[i].task, after[i].skipped_code)
       == (visit.half, visit.task, visit.skipped_code)
@@ -314,7 +314,7 @@ proof fn same_code_is_left(before: [Visit], after: [Visit]) {
 
   spec added = after[before.size]
 
-  require added.skipped_code == rules.left_code(before, added.half, added.task)
+  require added.skipped_code == rules.left_code(before, tasks, added.half, added.task)
 
-  claim rules.skips_just_the_code_that_is_there(after)
+  claim rules.skips_just_the_code_that_is_there(after, tasks)
 }

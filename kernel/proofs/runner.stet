@@ -12,7 +12,7 @@ spec fn Plan.input_size(self, visit: Visit) -> Int {
 // The visits keep the rules, and each is for its own job, which fits in a half.
 spec fn Plan.is_valid(self) -> Bool {
   rules.is_safe(@visits)
-    and rules.skips_just_the_code_that_is_there(@visits)
+    and rules.skips_just_the_code_that_is_there(@visits, @tasks)
     and rules.all_wait_for_their_sources(@visits, @jobs)
     and every visit in @visits {
       visit.job < @jobs.size

@@ -48,17 +48,17 @@ pub spec fn loads_pass_no_more_urgent_unload(visits: [Visit]) -> Bool {
 }
 
 // A job follows the last one into its half just when that half is free and has its code.
-pub spec fn picks_its_halves(visits: [Visit]) -> Bool {
+pub spec fn picks_its_halves(visits: [Visit], tasks: [Task]) -> Bool {
   every i in 1..visits.size {
     previous = visits[i - 1]
     (visits[i].half == previous.half)
-      == (previous.unload.end <= visits[i].load.start and previous.task == visits[i].task)
+      == (previous.unload.end <= visits[i].load.start
+        and share_code(tasks, previous.task, visits[i].task))
   }
 }
 
-pub spec fn settles_its_choices(visits: [Visit]) -> Bool {
+pub spec fn settles_its_ties(visits: [Visit]) -> Bool {
   breaks_ties_by_arrival(visits)
     and unloads_pass_only_less_urgent_loads(visits)
     and loads_pass_no_more_urgent_unload(visits)
-    and picks_its_halves(visits)
 }
