@@ -24,7 +24,7 @@ type Model {
   tasks: [Task],
   jobs: [Job],
   progress: List<Progress>,
-  code_in: [Int; 2] = [-1, -1],
+  last_task_in: [Int?; 2] = [none, none],
   last_half: Int = 1,
   now: Int = 0,
 }
@@ -109,23 +109,30 @@ fn Model.most_urgent(self) -> Int? {
     .map(best => best.2)
 }
 
+// Whether the last job in a half was of this task, or of one with the same name and bytes.
+fn Model.has_code(self, half: Int, task: Int) -> Bool {
+  last = @last_task_in[half] else return false
+  if @tasks[task].code_name.is_empty() { return last == task }
+  @tasks[last].code_name == @tasks[task].code_name and @tasks[last].code == @tasks[task].code
+}
+
 fn Model.free_half(self, task: Int) -> Int? {
   free = [@last_half, 1 - @last_half].filter(half => {
     not @progress.any(job => job.half == half and job.stage is not :unloaded | :done)
   })
 
-  with_code = free.filter(half => @code_in[half] == task)
+  with_code = free.filter(half => @has_code(half, task))
   if with_code.is_empty() { try free.last() } else { with_code[0] }
 }
 
 fn Model.start_load(edit self, number: Int, half: Int) {
   job = @jobs[number]
-  skipped_code = @code_in[half] == job.task
+  skipped_code = @has_code(half, job.task)
   results = job.sources.sum(source => Int(@tasks[@jobs[source].task].output_size))
   bytes = job.input.size + results + if skipped_code { 0 } else { @tasks[job.task].code.size }
   load = @copy_of(bytes)
   @progress[number] = Progress { ..@progress[number], stage: :loading, half, skipped_code, load }
-  @code_in[half] = job.task
+  @last_task_in[half] = job.task
   @last_half = half
 }
 

@@ -1,7 +1,7 @@
 // Checks the rules in NOTES.md on the timelines that a caller gets, with no model to compare with.
 // The model only says how urgent each job is.
 
-import overlap { Activity, Phase, Schedule }
+import overlap { Activity, Phase, Schedule, Task }
 import ./model { urgency_of }
 import ./workloads { Workload, for_workloads }
 
@@ -113,5 +113,14 @@ test "all of the most urgent job's waiting is blocking, and none of the least's"
       if less_urgent == 0 { expect blocked == 0 }
       if less_urgent == work.jobs.size - 1 { expect blocked == waiting }
     }
+  })
+}
+
+test "names change nothing where no two tasks have the same one" (seed: u32) {
+  for_workloads(seed, work => {
+    unnamed = work.tasks.map(task => Task { ..task, code_name: "" })
+    unique = List.filled_by(unnamed.size, n => Task { ..unnamed[n], code_name: "task {n}" })
+    expect Schedule.new(work.machine, unique, work.jobs).visits
+      == Schedule.new(work.machine, unnamed, work.jobs).visits
   })
 }

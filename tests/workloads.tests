@@ -57,13 +57,34 @@ fn chained(edit rng: random.Rng, take work: Workload) -> Workload {
   work
 }
 
-// Gives `check` a batch of workloads, each without sources and then with them.
+// Names most of the tasks, and gives many of them an earlier one's code. So tasks may be alike in
+// their names, their bytes, both or neither.
+fn named(edit rng: random.Rng, take work: Workload) -> Workload {
+  names = ["", "filter", "filter", "filter", "Filter"]
+  for number in 0..work.tasks.size {
+    work.tasks[number].code_name = names[rng.below(names.size)]
+    if number > 0 and rng.below(3) > 0 {
+      work.tasks[number].code = work.tasks[rng.below(number)].code
+    }
+  }
+
+  work
+}
+
+// Gives `check` a workload as it is, with sources, with code names, and with both.
+fn check_each_form<E>(edit rng: random.Rng, work: Workload, check: fn(Workload) fails E) fails E {
+  for form in [work, chained(edit rng, work)] {
+    check(form)
+    check(named(edit rng, form))
+  }
+}
+
+// Gives `check` a batch of workloads, each in all its forms.
 pub fn for_workloads<E>(seed: u32, check: fn(Workload) fails E) fails E {
   var rng = random.new(seed)
   for _ in 0..20 {
     work = random_workload(edit rng)
-    check(work)
-    check(chained(edit rng, work))
+    check_each_form(edit rng, work, check)
   }
 }
 
@@ -94,7 +115,5 @@ pub fn with_large_jobs<E>(seed: u32, max_bits: Int, check: fn(Workload) fails E)
     bytes_per_tick: 1 + (1 << max_bits) / (1 + rng.below(8)),
   }
 
-  work = Workload { machine, tasks, jobs }
-  check(work)
-  check(chained(edit rng, work))
+  check_each_form(edit rng, Workload { machine, tasks, jobs }, check)
 }
