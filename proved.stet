@@ -247,6 +247,49 @@ pub proof fn a_job_outside_any_chain_keeps_its_release_and_priority(
   }
 }
 
+// Whether the job at `earlier` was the last to use the half of the one at `later`.
+spec fn is_last_in_its_half(visits: [Visit], earlier: Int, later: Int) -> Bool {
+  0 <= earlier < later < visits.size
+    and visits[earlier].half == visits[later].half
+    and every between in earlier + 1..later { visits[between].half != visits[later].half }
+}
+
+// However the tasks are named, a load is only skipped after a job with the very same code.
+pub proof fn a_name_never_passes_off_other_code(
+  machine: Machine,
+  tasks: [Task],
+  jobs: [Job],
+  position: Size,
+) {
+  require position < jobs.size
+
+  claim if Schedule.new(machine, tasks, jobs) returns schedule {
+    visits = schedule.visits
+    not visits[position].skipped_code or any earlier in 0..position {
+      is_last_in_its_half(visits, earlier, position)
+        and tasks[visits[earlier].task].code == tasks[visits[position].task].code
+    }
+  }
+}
+
+// So a caller that names no task gets the rule in terms of its own tasks.
+pub proof fn a_task_with_no_name_shares_with_no_other(
+  machine: Machine,
+  tasks: [Task],
+  jobs: [Job],
+  earlier: Size,
+  later: Size,
+) {
+  claim if Schedule.new(machine, tasks, jobs) returns schedule {
+    visits = schedule.visits
+    if is_last_in_its_half(visits, earlier, later)
+        and (tasks[visits[earlier].task].code_name == ""
+          or tasks[visits[later].task].code_name == "") {
+      visits[later].skipped_code == (visits[earlier].task == visits[later].task)
+    }
+  }
+}
+
 pub data Crashed {}
 
 // A claim on `overlap.run` is only proved for the closures that this package passes it. A proof

@@ -116,6 +116,16 @@ pub fn run<E>(
       input_size = Size(workload.input_size(tasks, jobs, jobs[due.job]))
       local.compute(due, tasks[due.task], input_size, program)
       spec written = written + [output_in(local.halves[due.half], tasks[due.task], input_size)]
+      prove any call_program(work, output) returned _ {
+        work.job == due.job and output == written[computed]
+      }
+
+      prove every i in 0..computed {
+        any call_program(work, output) returned _ {
+          work.job == visits[i].job and output == written[i]
+        }
+      }
+
       computed += 1
     }
 
