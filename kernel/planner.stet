@@ -80,16 +80,24 @@ pub fn plan(machine: Machine, tasks: [Task], jobs: [Job]) -> List<Visit> fails R
   planner.visits.reserve(jobs.size)
   spec urgencies = queue.urgencies
   while planner.visits.size < jobs.size {
-    // The rules hold for the visits so far, and none has passed over a job that's still queued.
+    // The rules hold for the visits so far.
     invariant planner.is_valid(tasks, ids)
-    invariant identical(queue.jobs, jobs) and queue.urgencies == urgencies
     invariant are_right_for(planner.visits, machine, tasks, jobs, urgencies)
+
+    // No load has passed over a job that's still queued, or a more urgent job's unload.
     invariant are_fair(planner.visits, jobs, urgencies)
-    invariant rules.loads_pass_no_more_urgent_unload(planner.visits)
+      and rules.loads_pass_no_more_urgent_unload(planner.visits)
+
+    // A job has only followed another into its half to use the code that it left.
     invariant rules.picks_its_halves(planner.visits, tasks)
 
-    // The queue knows of every load, and of every unload but the last.
+    // The queue's jobs and urgencies never change.
+    invariant identical(queue.jobs, jobs) and queue.urgencies == urgencies
+
+    // It knows of every load.
     invariant queue.accepted == planner.visits.map(visit => visit.job)
+
+    // It knows of every unload but the last.
     invariant records(queue.held.unloaded_at, planner.visits, planner.visits.size - 1)
 
     // The queue counts loads by when it gave them out, which is when they started.
@@ -117,6 +125,8 @@ pub fn plan(machine: Machine, tasks: [Task], jobs: [Job]) -> List<Visit> fails R
     spec limit = horizon.of(queue.accepted, machine, tasks, jobs)
     prove max(planner.end(), offer.at) + rules.ticks_of(machine, tasks[job.task], input_size)
       <= limit
+
+    // A workload that has time for all its jobs has time for these.
     prove if rules.has_time_for(machine, tasks, jobs) { limit <= Int.max_value() }
     planner.place(machine, tasks, ids, job, input_size, offer, ready)
     proof still_right(

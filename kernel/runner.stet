@@ -116,6 +116,8 @@ pub fn run<E>(
       input_size = Size(workload.input_size(tasks, jobs, jobs[due.job]))
       local.compute(due, tasks[due.task], input_size, program)
       spec written = written + [output_in(local.halves[due.half], tasks[due.task], input_size)]
+
+      // That call has joined the record, and the earlier ones are still in it.
       prove any call_program(work, output) returned _ {
         work.job == due.job and output == written[computed]
       }

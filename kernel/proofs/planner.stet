@@ -187,8 +187,6 @@ proof fn still_fair(before: [Visit], after: [Visit], offer: Offer, jobs: [Job], 
     if is_queued(after, jobs, urgencies, rival) {
       every i in 0..after.size { is_fair_to(after, i, rival) }
     }
-  } by {
-    fair_to_one_rival(before, after, offer, jobs, urgencies, rival)
   }
 }
 

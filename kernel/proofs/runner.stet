@@ -160,8 +160,6 @@ proof fn gathering(plan: Plan, main: MainMemory, unloaded: Int, written: [[u8]],
   claim main.input_of(job).size == plan.input_size(visit)
   claim plan.are_inputs(inputs + [main.input_of(job)], written)
 
-  prove rules.is_ready_after(plan.visits, inputs.size, job.sources)
-
   // The sources' unloads ended before this load, so they aren't among those that are still to come.
   prove every source in job.sources {
     any i in 0..unloaded { plan.visits[i].job == source }
