@@ -6,6 +6,10 @@
   rule 1. Refusing the workload would break rule 9. So it runs, and those two are treated as having
   different code: neither skips its load after the other, or follows it into its half. Nothing
   reports the mismatch, apart from the loads in the schedule. Would you rather have it refused?
+- **Is one more kind of edit acceptable?** A task's name is a new field of `Task`. Code that builds
+  or reads tasks needs no edit, but a pattern that takes one apart and lists every field, as in
+  `Task { code, output_size, compute_ticks } = task`, needs `..` at its end. Stet asks that for any
+  new field, so the only way around it is to keep names somewhere other than in the task.
 
 ## What must always hold
 1. A job computes only after all its bytes have loaded. It sees its own code, and its own input
@@ -55,4 +59,4 @@
   it needs "at least" that many.
 - Main memory has no size, so no workload is refused for the total size of its results.
 - A new feature may need a small edit from a caller that lists every kind of refusal or builds a
-  `Visit` by hand, but from no other.
+  `Visit` by hand. Other callers should need none.

@@ -71,6 +71,27 @@ jobs = [
   the last one's `response_ticks()` is the whole chain's time.
 - **Its urgency passes to its sources,** and to theirs. All three of these jobs run at urgency 1.
 
+## Sharing code
+To run one program at several sizes, give its tasks the same `code_name`:
+
+```stet
+tasks = [
+  Task { code: detector, output_size: 16, compute_ticks: 20, code_name: "spikes" },
+  Task { code: detector, output_size: 64, compute_ticks: 80, code_name: "spikes" },
+]
+```
+
+- **A job's code load is skipped** if the last job in its half was of either task, and
+  `visit(job).skipped_code` says so. It also follows such a job into its half, if that's free.
+- **Names are compared exactly,** and an empty one is none. A task with no name shares with no
+  other, even if their bytes are equal.
+- **The bytes have to match too.** Tasks with one name but different `code` don't share it, so a job
+  never runs another program's bytes. If a load that you meant to save is still there, compare them.
+- **A name only saves loads.** Each job keeps its own task, output size and compute time, and
+  `work.task` is its own. Skipped code still has to fit in the half, and no job goes first because
+  its code is waiting. But a faster load can let a less urgent job start before an urgent one is
+  released, so check your deadlines again.
+
 ## The demo
 `stet build demo/main.stet -o tmp/demo && tmp/demo` runs a small brain-signal recorder. A small
 letter is a load, a capital is a compute, and `^` is an unload. The first spike detector (job 3)
@@ -124,7 +145,9 @@ are in proved.stet.
 - A job's unload ends before the next load into its half starts.
 - No load passes over a more urgent job that's ready. At most two less urgent jobs are in local
   memory between a job's becoming ready and its own load.
-- A code load is skipped exactly when the last job in that half was of the same task.
+- A code load is skipped exactly when the last job in that half was of the same task, or of one with
+  the same name and the same bytes. A task with no name shares with no other. Skipped code adds
+  nothing to a load's time.
 - Ties are settled as NOTES.md says, and so is whether a job follows the last one into its half.
 - A job's `response_ticks()` run from its release to the end of its unload.
 
@@ -136,7 +159,8 @@ are in proved.stet.
 
 **The bytes,** for jobs of any size, and whatever your closure writes
 - Your closure is only ever given one job's own code and input, whole, with an output of the right
-  size that's all zeros. That includes a job whose code load was skipped.
+  size that's all zeros. That includes a job whose code load was skipped, however the tasks are
+  named.
 - That input is the job's own, followed by exactly what the closure wrote for each of its sources,
   in the order named.
 - It's called in the order of the processor's timeline, and never again once it has failed.
@@ -177,7 +201,7 @@ are in proved.stet.
 
 The tests also compare schedules and blocking with a plain kernel that steps through every tick
 (tests/model.tests). They compare results with each job run alone, for jobs of up to 256 KB. Each
-generated workload is tried without sources and with them.
+generated workload is tried as it is, with sources, with code names, and with both.
 
 A caller's own mistakes are checked at run time. `visit`, `blocking` and `result` panic if there's no
 such job, and so does building a Machine, a Task, a Job or a Blocking with numbers that are outside
@@ -190,3 +214,7 @@ that's waiting for a source. On one core, a million jobs with 256 bytes of input
 0.1 s, or 0.5 s when nearly all were waiting at once. To time it, run
 `stet build bench/main.stet -o tmp/bench && tmp/bench 1000000`. A million jobs in one chain took
 0.3 s, and test/long_chains.stet runs such a chain and a job with 100,000 sources.
+
+Each call also goes through the list of tasks once, and reads the name and code of each that has a
+name. No names or code are compared for each job. test/shared_code.stet runs a million jobs of
+100,000 named tasks, and a million that share a megabyte of code, in about 0.3 s together.
