@@ -132,7 +132,8 @@ job  task    urgency  release  ready  response  blocked  code     result
 
 ## What's proved
 The rules are written out in kernel/rules.stet and kernel/rules/, and the laws that follow from them
-are in proved.stet.
+are in proved.stet. "More urgent" and "less urgent" go by a job's urgency, which in a chain may not
+be its own priority.
 
 **The schedule**
 - Every job is loaded, computed and unloaded exactly once, in that order, and not before it's ready.
@@ -149,11 +150,13 @@ are in proved.stet.
   the same name and the same bytes. A task with no name shares with no other. Skipped code adds
   nothing to a load's time.
 - Ties are settled as NOTES.md says, and so is whether a job follows the last one into its half.
-- A job's `response_ticks()` run from its release to the end of its unload.
+- A job's `response_ticks()` run from its release to the end of its unload. Its
+  `loads_before_release` is how many loads started before that release.
 
 **Nothing idles needlessly**
-- On each tick that a loaded job waits, the processor is busy. On each tick that results wait, the
-  copy engine is. On each tick that a ready job waits, the engine is busy or both halves are full.
+- Whenever a job is waiting to compute, the processor is busy. Whenever one is waiting to unload,
+  the copy engine is. Whenever a ready job is waiting to load, the engine is busy or both halves are
+  full.
 - A load doesn't wait for the running job to finish. It starts as soon as that job is loaded, the
   other half is free, and a job is ready.
 
@@ -168,36 +171,44 @@ are in proved.stet.
   what it left in that job's output. The report's schedule is the one that `Schedule.new` gives.
 
 **The blocking figures**
-- Each of a job's three figures equals a count of every tick of that wait, against every other job,
-  by the definition in NOTES.md. `loads_before_release` is how many loads started before its
-  release.
+- A job's three figures are exactly the ticks for which less urgent jobs blocked it before its load,
+  its compute and its unload, as NOTES.md defines blocking.
 - The total is never more than the job waited once it was ready. It's 0 if no job is less urgent,
   and it's all of that waiting if every other job is.
 
 **Refusals**
 - A workload is accepted if each job names a task, reads only earlier jobs and fits in a half, and
-  the last release plus the time for all the jobs, one at a time and each loading its code, fits in
-  an Int.
+  there's time to spare. That means that an Int could count to the end even if the jobs all started
+  after the last release, ran one at a time, and each loaded its code.
 - One with a job that names no task, has a bad source or doesn't fit is always refused. The refusal
   names the first such job and its first fault in that order, with the right numbers. A size past
   the largest Int is given as that Int. No job of a refused workload runs.
+
+**No panics**
 - `Schedule.new` and `run` always end and never panic, unless your closure hangs or panics. `run`
   fails only with a refusal or your closure's failure. Reading a visit, a timeline, a job's blocking
   or its result never panics, if the job exists. Nor do `total()` and `response_ticks()`.
 
 **Where the proofs stop**
-- They suppose that memory doesn't run out. Nothing refuses a workload whose results are too large
-  for the computer that's simulating it. The program then stops, unless the run is inside
+- The blocking figures and the limit of two less urgent jobs are for one job, from when it's ready,
+  and not for a whole chain. Each stage can be blocked afresh, and the last may show no blocking
+  although its sources were blocked for a long time.
+- Stet doesn't carry the proof that `run` never panics into your project. If your program says
+  `must not panic`, a release rejects the call of `run`. If it says `must only panic explicitly`, a
+  release rejects `report.result(job)` and `report.schedule.visit(job)`.
+- The proofs suppose that memory doesn't run out. Nothing refuses a workload whose results are too
+  large for the computer that's simulating it. The program then stops, unless the run is inside
   `tasks.isolated`.
 - They rest on the claims of Stet's own library, such as those of its heap and its sort.
-- Stet proves `run` for each closure that it's given. Here that includes one that calls a port,
-  which may write anything or fail, and so stands for yours.
+- `run` is proved with a stand-in for your closure, which may write anything or fail. Nothing is
+  proved about what yours computes.
 
 ## What's only tested
-- **The very end of the clock.** Past the bound above, a workload is accepted just when its real
-  schedule ends by the last tick that an Int can count.
+- **The very end of the clock.** A good workload with no time to spare is accepted just when its
+  real schedule ends by the last tick that an Int can count.
 - **That the first job gets half 0,** and the wording of refusals.
-- **That a program in another project can say `must not panic`,** and still read a schedule.
+- **That a program in another project can say `must not panic`,** and still call `Schedule.new` and
+  read its schedule.
 
 The tests also compare schedules and blocking with a plain kernel that steps through every tick
 (tests/model.tests). They compare results with each job run alone, for jobs of up to 256 KB. Each
