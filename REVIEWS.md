@@ -58,3 +58,54 @@ has no code and 1 byte of output, and a job has no input.
 6. **An old caller may need an edit that the ticket didn't allow.** The pattern
    `Task { code, output_size, compute_ticks } = task` no longer compiles without `..`. This is the
    second open question in NOTES.md.
+
+## 2027-01-09, again, of 4d442ef
+**No bug found.** This review looked where the one above didn't: long workloads checked in full,
+other targets, releases, runs that overlap in time, and large results.
+
+### What was tried
+All of it was from callers in other projects, apart from the benchmark and the package's release.
+- 120 workloads of 127 to 200,000 jobs, two million in all, against a new simulator in Python. Every
+  span, half, skip, urgency, ready tick and blocking figure agreed, and so did each result's sum.
+  Releases were reversed, nearly sorted, heavily tied or spread over 62 bits, and many had chains.
+- A library that wraps the package, built for JavaScript, WebAssembly and Python. The three gave the
+  same answers for 24,000 workloads, with ticks around 2^31, 2^32, 2^53 and the clock's end. The
+  first two also ran 200,000 jobs in five shapes, in about a second at worst.
+- 200 runs at once, whose closures sleep halfway through their output. Also a run that passes its
+  deadline, a closure that panics inside `tasks.isolated` and a run after that, a closure that keeps
+  its inputs, and a report that's read after its tasks and jobs are gone.
+- 5 GB of results, two results of over 2 GB each, and results that grow past a memory limit inside
+  `tasks.isolated`. Ten million jobs in the benchmark ran in 7 s at worst, and it refuses a bad
+  count.
+- `stet release` of the package and of the README's example, and `stet prove deps` in a caller. All
+  pass, and a caller can prove claims of its own from the package's. `stet verify` couldn't be
+  tried, since its tools aren't installed.
+
+### For the owner to decide
+Each of these was seen. None is a wrong answer by the spec, the tickets or NOTES.md. The machine,
+tasks and jobs have the same defaults as in the review above, and a release is 0 unless it's given.
+
+1. **One urgent reader, however far off, can hold up other urgent jobs and hide their blocking.**
+   Jobs 0 to 49 have priority 9 and compute for 100. Job 50 has priority 0 and release 5, and
+   computes for 1. Its response is 198, with blocking 195. Now add a summary like job 50 that reads
+   jobs 0 to 49, with release 1,000,000,000. Job 50 has nothing to do with it, but its response
+   becomes 4998, with blocking 0, since all fifty now run at urgency 0 and were released first. The
+   ticket on chains asked for this. The README doesn't say that urgency passes on before the
+   reader's release, though NOTES.md does. Should it warn of that?
+2. **A reader can make one task's jobs run out of order.** Jobs 0 and 1 are two windows for one
+   filter, both with priority 5, and the closure is called for 0 and then 1. Add job 2, with
+   priority 0 and source 1, and it's called for 1 and then 0. A filter that keeps its state in the
+   closure would give other results, with no warning. This follows from the same rule. Should the
+   README say to pass such state on through `sources`?
+3. **Point 1 of the review above goes further than the README says.** Under
+   `must only panic explicitly`, a program that calls `overlap.run` can't be released if it calls
+   `schedule.blocking(job)` either, even for the jobs in `schedule.visits`. And the call of `run`
+   spoils other schedules. Reading `Schedule.new(…).visit(job)` for `job in 0..jobs.size` passes a
+   release, and fails one once an unrelated `run` is added: "Can't prove `j < s.positions.size`".
+   There's a way around part of it, which does pass: copy each output inside the closure, and loop
+   over `schedule.visits` and the timelines. I found none for the blocking figures.
+4. **A wrapper for Python can't use the package's types.** The package has no exports of its own,
+   and `export fn plan(machine: Machine, tasks: [Task], jobs: [Job]) -> List<Visit> fails Refusal`
+   is rejected: "`machine` has Machine, which isn't pub, or is in a private module". The compiler
+   says the same of Rust, Go, Swift and Kotlin. It builds for C, JavaScript and WebAssembly, and a
+   wrapper that takes plain numbers works from Python. Are callers in those languages wanted?
