@@ -1,0 +1,88 @@
+#!/bin/sh
+# The worked examples of a recorder that mustn't crash, which runs two jobs and reads the report.
+set -eu
+. test/support/caller.sh
+
+# Releases a program that says $line, runs $jobs, and then does what's on standard input.
+recorder() {
+  cat >src/main.stet <<STET
+$line
+
+import lab/overlap { Job, Machine, Task }
+
+fn main() {
+  machine = Machine { half_size: 64, bytes_per_tick: 2, setup_ticks: 1 }
+  tasks = [Task { code: [100], output_size: 1, compute_ticks: 10 }]
+  jobs = $jobs
+  report = overlap.run(machine, tasks, jobs, (_, edit output) => output.fill(1))
+$(cat)
+}
+STET
+
+  expect_release
+}
+
+examples() {
+  recorder <<'STET'
+  for job in 0..report.schedule.visits.size {
+    bytes = report.result(job).map(byte => Int(byte))
+    done = report.schedule.visit(job).unload.end
+    Console.print("{bytes} {done} {report.schedule.blocking(job).total()}")
+  }
+STET
+  expect_output "[1] 15 0
+[1] 25 6" 5@0 1@4
+
+  recorder <<'STET'
+  for visit in report.schedule.visits {
+    Console.print("{report.result(visit.job).map(byte => Int(byte))}")
+  }
+STET
+  expect_output "[1]
+[1]" 5@0 1@4
+
+  recorder <<'STET'
+  if Env.args().last()?.to_int() is some(job) and 0 <= job < report.schedule.visits.size {
+    for byte in report.result(job) { Console.print("{byte}") }
+  } else {
+    Console.print("no such job")
+  }
+STET
+  expect_output "1" 5@0 1@4 1
+  expect_output "no such job" 5@0 1@4 2
+
+  recorder <<'STET'
+  planned = overlap.Schedule.new(machine, tasks, jobs)
+  for job in 0..report.schedule.visits.size {
+    bytes = report.result(job).map(byte => Int(byte))
+    done = report.schedule.visit(job).unload.end
+    Console.print("{bytes} {done} {report.schedule.blocking(job).total()}")
+  }
+
+  for job in 0..planned.visits.size { Console.print("{planned.visit(job).unload.end}") }
+STET
+  expect_output "[1] 15 0
+[1] 25 6
+15
+25" 5@0 1@4
+}
+
+fixed='[
+    Job { task: 0, priority: 5, release: 0, input: "abc" },
+    Job { task: 0, priority: 1, release: 4, input: "abc" },
+  ]'
+
+# Each argument such as 5@0 is a job's priority and release.
+given='Env.args().filter_map(arg => {
+    word = arg.utf8_lossy()
+    (priority, release) = word.cut_text("@")
+    Job {
+      task: 0,
+      priority: try priority.to_int(),
+      release: try overlap.Ticks.of(try release?.to_int()),
+      input: "abc",
+    }
+  })'
+
+line="must only panic explicitly"
+for jobs in "$fixed" "$given"; do examples; done
