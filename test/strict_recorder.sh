@@ -84,5 +84,6 @@ given='Env.args().filter_map(arg => {
     }
   })'
 
-line="must only panic explicitly"
-for jobs in "$fixed" "$given"; do examples; done
+for line in "must only panic explicitly" "must not panic"; do
+  for jobs in "$fixed" "$given"; do examples; done
+done

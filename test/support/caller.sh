@@ -27,3 +27,10 @@ expect_output() {
   printed=$(out/main "$@")
   [ "$printed" = "$expected" ] || give_up "It printed '$printed', and not '$expected'."
 }
+
+# Takes words that the release's only error should have.
+expect_rejection() {
+  if stet release >release.log 2>&1; then give_up "The program was released."; fi
+  [ "$(grep -c ': error: ' release.log)" = 1 ] && grep ': error: ' release.log | grep -qF "$1" \
+    || give_up "The release's only error should have said '$1'."
+}
