@@ -151,7 +151,7 @@ pub fn run<E>(
 
 // The bytes that reached main memory for the job at this position in the list of jobs.
 pub fn Report.result(self, job: Size) -> [u8] {
-  require job < @main.job_count()
+  require job < @schedule.visits.size
   claim never panics
 
   @main.result(job)

@@ -57,7 +57,7 @@ pub fn Schedule.new(machine: Machine, tasks: [Task], jobs: [Job]) -> Schedule fa
 
 // What happened to the job at this position in the list of jobs.
 pub fn Schedule.visit(self, job: Size) -> Visit {
-  require job < @positions.size
+  require job < @visits.size
   claim never panics
   claim result.job == job and @visits.has(result)
 
@@ -66,7 +66,7 @@ pub fn Schedule.visit(self, job: Size) -> Visit {
 
 // How long less urgent jobs kept the job at this position in the list of jobs waiting.
 pub fn Schedule.blocking(self, job: Size) -> Blocking {
-  require job < @positions.size
+  require job < @visits.size
 
   spec own = @visit(job)
 
