@@ -16,19 +16,23 @@ pub fn MainMemory.new(job_count: Size) -> MainMemory {
   MainMemory { places: List.filled(job_count, Place { start: 0, end: 0 }) }
 }
 
-pub fn MainMemory.job_count(self) -> Size { @places.size }
+pub spec fn MainMemory.job_count(self) -> Size { @places.size }
 
 // A job's results, which are empty until it has been unloaded.
 pub fn MainMemory.result(self, job: Size) -> [u8] {
-  require job < @job_count()
+  require job < @places.size
 
   @bytes[@places[job].start..@places[job].end]
 }
 
-// These jobs' results, one after another.
+// These jobs' results, one after another. It doesn't call `result`, because a `proved require` uses
+// it. If one of those leads to ordinary code of ours, an importer's release only assumes that the
+// code returns, and then won't rule out any panic by this package's claims.
 pub spec fn MainMemory.results_of(self, sources: [Size]) -> [u8] {
   last = sources.last() else return []
-  @results_of(sources[..sources.size - 1]) + if last < @job_count() { @result(last) } else { [] }
+  earlier = @results_of(sources[..sources.size - 1])
+  place = @places.get(last) else return earlier
+  earlier + @bytes[place.start..place.end]
 }
 
 pub proof fn results_grow(main: MainMemory, sources: [Size], count: Int) {
@@ -49,7 +53,7 @@ pub spec fn MainMemory.differs_only_in(self, before: MainMemory, job: Size) -> B
 }
 
 pub fn MainMemory.store(edit self, job: Size, output: [u8]) {
-  require job < @job_count()
+  require job < @places.size
   claim @differs_only_in(old self, job) and @result(job) == output
 
   start = @bytes.size
