@@ -83,5 +83,7 @@ pub fn run<E>(
     runner.ran_each_once(jobs) and runner.has_what_was_written(result)
   }
 
+  claim if succeeds { runner.has_whole_results(result, tasks, jobs) }
+
   runner.run(machine, tasks, jobs, program)
 }

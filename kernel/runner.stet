@@ -27,6 +27,14 @@ pub spec fn has_what_was_written(report: Report) -> Bool {
   }
 }
 
+// Whether each job's result has as many bytes as its task's output. A strict caller needs that to
+// index one.
+pub spec fn has_whole_results(report: Report, tasks: [Task], jobs: [Job]) -> Bool {
+  report.schedule.visits.size == jobs.size and every job in 0..jobs.size {
+    report.result(job).size == rules.output_size_of(tasks, jobs, job)
+  }
+}
+
 // Whether these are as many bytes as a job's nth source writes, and they're in the job's input just
 // after its own and those of the sources that it names first.
 spec fn is_nth_result(
@@ -71,6 +79,7 @@ pub fn run<E>(
   claim before call_program(work, _) { has_its_sources_results(work, tasks, jobs) }
   claim if succeeds { ran_each_once(jobs) }
   claim if succeeds { has_what_was_written(result) }
+  claim if succeeds { has_whole_results(result, tasks, jobs) }
 
   schedule = Schedule.new(machine, tasks, jobs)
   visits = schedule.visits[..]

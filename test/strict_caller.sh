@@ -83,6 +83,10 @@ fn record(machine: Machine, tasks: [Task], jobs: [Job]) {
   for entry in report.schedule.processor_timeline() { print_job(report, entry.job) }
   for entry in report.schedule.copy_timeline() { print_job(report, entry.job) }
 
+  for number, job in jobs {
+    for i in 0..tasks[job.task].output_size { Console.print("{report.result(number)[i]}") }
+  }
+
   planned = Schedule.new(machine, tasks, jobs)
   for job in 0..jobs.size { print_visit(planned, job) }
   for visit in planned.visits { print_job(report, visit.job) }

@@ -25,13 +25,12 @@ STET
 examples() {
   recorder <<'STET'
   for job in 0..report.schedule.visits.size {
-    bytes = report.result(job).map(byte => Int(byte))
     done = report.schedule.visit(job).unload.end
-    Console.print("{bytes} {done} {report.schedule.blocking(job).total()}")
+    Console.print("{report.result(job)[0]} {done} {report.schedule.blocking(job).total()}")
   }
 STET
-  expect_output "[1] 15 0
-[1] 25 6" 5@0 1@4
+  expect_output "1 15 0
+1 25 6" 5@0 1@4
 
   recorder <<'STET'
   for visit in report.schedule.visits {
@@ -43,7 +42,7 @@ STET
 
   recorder <<'STET'
   if Env.args().last()?.to_int() is some(job) and 0 <= job < report.schedule.visits.size {
-    for byte in report.result(job) { Console.print("{byte}") }
+    Console.print("{report.result(job)[0]}")
   } else {
     Console.print("no such job")
   }
@@ -54,15 +53,14 @@ STET
   recorder <<'STET'
   planned = overlap.Schedule.new(machine, tasks, jobs)
   for job in 0..report.schedule.visits.size {
-    bytes = report.result(job).map(byte => Int(byte))
     done = report.schedule.visit(job).unload.end
-    Console.print("{bytes} {done} {report.schedule.blocking(job).total()}")
+    Console.print("{report.result(job)[0]} {done} {report.schedule.blocking(job).total()}")
   }
 
   for job in 0..planned.visits.size { Console.print("{planned.visit(job).unload.end}") }
 STET
-  expect_output "[1] 15 0
-[1] 25 6
+  expect_output "1 15 0
+1 25 6
 15
 25" 5@0 1@4
 }
