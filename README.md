@@ -71,6 +71,21 @@ jobs = [
   the last one's `response_ticks()` is the whole chain's time.
 - **Its urgency passes to its sources,** and to theirs. All three of these jobs run at urgency 1.
 
+**Take care with an urgent reader.** Its sources are urgent from the start, however far off its own
+release is, and that affects other jobs:
+
+- **It can make an unrelated urgent job late, and hide that from its blocking.** A job of priority 0
+  that arrives just after fifty long jobs of priority 9 has a response of 198, with blocking 195.
+  Add a summary of priority 0 that reads those fifty a billion ticks later, and the response is
+  4998, with blocking 0, since they're now as urgent as it is and were released first. So **give a
+  reader that isn't in a hurry no more urgency than its sources.** With the summary at priority 9,
+  the figures are 198 and 195 again.
+- **It can make one task's jobs run out of order.** If two windows of a filter have priority 5, and
+  a job of priority 0 reads only the second, the second runs first. That silently changes the
+  results of a filter that keeps its state in your closure. So **pass state from one window to the
+  next as a source:** write it in each window's output, and name that window in the next one's
+  `sources`. They then always run in order.
+
 ## Sharing code
 To run one program at several sizes, give its tasks the same `code_name`:
 
