@@ -1,15 +1,7 @@
 # Notes
 
 ## Open questions
-- **What should happen when two tasks have the same code name but different bytes?** The ticket says
-  that they count as having the same code, but then a job would run another task's bytes, against
-  rule 1. Refusing the workload would break rule 9. So it runs, and those two are treated as having
-  different code: neither skips its load after the other, or follows it into its half. Nothing
-  reports the mismatch, apart from the loads in the schedule. Would you rather have it refused?
-- **Is one more kind of edit acceptable?** A task's name is a new field of `Task`. Code that builds
-  or reads tasks needs no edit, but a pattern that takes one apart and lists every field, as in
-  `Task { code, output_size, compute_ticks } = task`, needs `..` at its end. Stet asks that for any
-  new field, so the only way around it is to keep names somewhere other than in the task.
+None.
 
 ## What must always hold
 1. A job computes only after all its bytes have loaded. It sees its own code, and its own input
@@ -28,6 +20,10 @@
 8. Neither the processor nor the copy engine is idle while it has something that it could do.
 9. A workload is refused only if a job names no task, names a source that isn't an earlier job or
    doesn't fit in a half, or if its schedule would outlast an Int.
+10. A job that doesn't exist never gets a result, a visit or a blocking figure.
+11. A program that says `must not panic` or `must only panic explicitly` can plan, run and read any
+    job below a count that it can see, with no proof steps of its own. Under the first line, a
+    closure that may panic is still rejected.
 
 ## Other rules
 - Among ready jobs of equal urgency, the earlier release loads first, and then the earlier place in
@@ -58,5 +54,6 @@
 - If a job needs more bytes than an Int can count, its refusal gives the largest Int, and says that
   it needs "at least" that many.
 - Main memory has no size, so no workload is refused for the total size of its results.
-- A new feature may need a small edit from a caller that lists every kind of refusal or builds a
-  `Visit` by hand. Other callers should need none.
+- A new feature may need a small edit from a caller that lists every kind of refusal, builds a
+  `Visit` by hand, or has a pattern that lists every field of a task. Other callers should need
+  none.

@@ -53,6 +53,9 @@ NOTES.md says exactly what counts as blocking, and how ties are settled. **Block
 delay that less urgent jobs cause.** One that only sits in the spare half can make a job later
 without blocking it, so check a deadline against `visit(job).response_ticks()`.
 
+To call the package from another language, write a small Stet library that wraps it, and whose
+exports take plain numbers.
+
 ## Chains
 A job can read the results of earlier jobs in the list, by naming their positions as its `sources`:
 
@@ -106,6 +109,32 @@ tasks = [
   `work.task` is its own. Skipped code still has to fit in the half, and no job goes first because
   its code is waiting. But a faster load can let a less urgent job start before an urgent one is
   released, so check your deadlines again.
+
+## Programs that mustn't crash
+A program that says `must not panic` or `must only panic explicitly` can make every call in the
+table above, with no proof steps of its own. Its workload may be fixed, or come from its user.
+
+```stet
+report = overlap.run(machine, tasks, jobs, (_, edit output) => output.fill(1))
+if 0 <= asked < report.schedule.visits.size {
+  for byte in report.result(asked) { Console.print("{byte}") }
+} else {
+  Console.print("no such job")
+}
+```
+
+- **The count of jobs is `schedule.visits.size`.** `result`, `visit` and `blocking` need a number
+  that's known to be below it, or the release is rejected. One that's below `jobs.size` will do, and
+  so will the `job` of a visit or of a timeline's entry.
+- **Your own indexes and sums have to be proved as usual,** in the closure too. A job's output and
+  its result are known to have its task's `output_size`, so `report.result(job)[0]` passes if that's
+  known not to be 0. Otherwise loop over the bytes, or use `first()`.
+- **Under either line, your closure may fail, keep state and use ports.** Under
+  `must only panic explicitly` it may also call `panic`. Under `must not panic`, a closure that may
+  panic is rejected.
+- **Only `must not panic` covers the package's code too.** Neither covers running out of memory.
+- **The first release may take up to a minute,** since it proves the claims that it needs again,
+  for your closure.
 
 ## The demo
 `stet build demo/main.stet -o tmp/demo && tmp/demo` runs a small brain-signal recorder. A small
@@ -183,7 +212,8 @@ be its own priority.
   in the order named.
 - It's called in the order of the processor's timeline, and never again once it has failed.
 - If the run succeeds, the closure was called once for each job, and `report.result(job)` is exactly
-  what it left in that job's output. The report's schedule is the one that `Schedule.new` gives.
+  what it left in that job's output, which is as long as its task's `output_size`. The report's
+  schedule is the one that `Schedule.new` gives.
 
 **The blocking figures**
 - A job's three figures are exactly the ticks for which less urgent jobs blocked it before its load,
@@ -208,9 +238,6 @@ be its own priority.
 - The blocking figures and the limit of two less urgent jobs are for one job, from when it's ready,
   and not for a whole chain. Each stage can be blocked afresh, and the last may show no blocking
   although its sources were blocked for a long time.
-- Stet doesn't carry the proof that `run` never panics into your project. If your program says
-  `must not panic`, a release rejects the call of `run`. If it says `must only panic explicitly`, a
-  release rejects `report.result(job)` and `report.schedule.visit(job)`.
 - The proofs suppose that memory doesn't run out. Nothing refuses a workload whose results are too
   large for the computer that's simulating it. The program then stops, unless the run is inside
   `tasks.isolated`.
@@ -222,16 +249,18 @@ be its own priority.
 - **The very end of the clock.** A good workload with no time to spare is accepted just when its
   real schedule ends by the last tick that an Int can count.
 - **That the first job gets half 0,** and the wording of refusals.
-- **That a program in another project can say `must not panic`,** and still call `Schedule.new` and
-  read its schedule.
+- **That a program in another project is released** with `must not panic` or
+  `must only panic explicitly`, as described above. The scripts test/strict_* release such programs.
+- **That a job that doesn't exist gets no answer.**
 
 The tests also compare schedules and blocking with a plain kernel that steps through every tick
 (tests/model.tests). They compare results with each job run alone, for jobs of up to 256 KB. Each
 generated workload is tried as it is, with sources, with code names, and with both.
 
-A caller's own mistakes are checked at run time. `visit`, `blocking` and `result` panic if there's no
-such job, and so does building a Machine, a Task, a Job or a Blocking with numbers that are outside
-its type.
+A caller's own mistakes are checked at run time. `visit`, `blocking` and `result` panic if there's
+no such job, and so does building a Machine, a Task, a Job or a Blocking with numbers that are
+outside its type. With either `must` line, a release rejects a program that might make one of those
+mistakes.
 
 ## Speed
 The kernel's work grows with the number of jobs, their sources and their bytes, and not with the
