@@ -1,8 +1,5 @@
 # Notes
 
-## Open questions
-None.
-
 ## What must always hold
 1. A job computes only after all its bytes have loaded. It sees its own code, and its own input
    followed by exactly its sources' results, in the order named.
@@ -11,13 +8,16 @@ None.
 3. No result is lost: every accepted job runs once, and its results reach main memory, exactly as
    computed, before its half is reused. Reading them doesn't change them.
 4. No job starts to load until it's ready: it has been released, and all its sources' unloads have
-   ended, even those with no output.
-5. Each new load goes to the most urgent ready job. A job is as urgent as the most urgent of itself
-   and all the jobs that read it, directly or through others, whether or not they've been released.
+   ended, even those with no output. Until then it takes no half, and holds nobody up.
+5. Each new load goes to the most urgent ready job, even one that became ready on that very tick. A
+   job is as urgent as the most urgent of itself and all the jobs that read it, directly or through
+   others, whether or not they've been released.
 6. A code load is skipped when that half already holds the right code, and never otherwise.
-7. The blocking that's reported is what the job really suffered, as the rules below define it, and
-   at most two less urgent jobs compute between its becoming ready and its own turn.
-8. Neither the processor nor the copy engine is idle while it has something that it could do.
+   README.md says which tasks share their code.
+7. The blocking that's reported is what the job really suffered, as it's defined below, and at most
+   two less urgent jobs compute between its becoming ready and its own turn.
+8. Neither the processor nor the copy engine is idle while it has something that it could do. So
+   results don't wait for their half to be needed before they go out.
 9. A workload is refused only if a job names no task, names a source that isn't an earlier job or
    doesn't fit in a half, or if its schedule would outlast an Int.
 10. A job that doesn't exist never gets a result, a visit or a blocking figure.
@@ -30,30 +30,16 @@ None.
   the list. It doesn't matter which became ready first.
 - If a load and an unload could both start, the more urgent job's goes first, and a tie goes to the
   load.
-- A job that becomes ready on a tick can be chosen on that tick. Until then it takes no half, and
-  holds nobody up.
-- Results go out as soon as the copy engine can take them, and don't wait for their half to be
-  needed.
 - The first job gets half 0. A job follows the last one into its half if that half is free and has
   its code. Otherwise it gets the other half, so it never waits for a busy half to save a load.
-- "The right code" means the same task's, or that of a task with the same code name and the same
-  bytes. Names are compared exactly, and an empty one is none. A task with no name shares with no
-  other, even if their bytes are equal.
-- A name only saves loads. A job keeps its own task, output size and compute time, its code counts
-  toward fitting in a half even if it's skipped, and names play no part in which job loads next.
-- A source's results come from main memory in the reader's one load, even if they're still in that
-  half. They count toward its time and toward fitting in a half, once for each time they're named.
+- A source's results come from main memory, even if they're still in the reader's half. They count
+  toward its load's time and toward fitting in a half once for each time they're named.
 - Blocking is each tick that a job waits for a strictly less urgent one, from when it's ready until
   its results go out. A job that waits to compute is waiting for the job on the processor. One that
   waits for a load or an unload is waiting for the job being copied or, if there's none, for the one
   on the processor. A job that only sits in a half, or overwrites useful code, isn't blamed.
-- A response runs from the release, so it includes the wait for sources. `loads_before_release` goes
-  by the release too.
-- The first faulty job in the list is the one that's refused. Within a job, an unknown task comes
-  first, then its first bad source, and then its size.
-- If a job needs more bytes than an Int can count, its refusal gives the largest Int, and says that
-  it needs "at least" that many.
-- Main memory has no size, so no workload is refused for the total size of its results.
+- A job with several bad sources is refused for the first. One that needs more bytes than an Int can
+  count is said to need "at least" the largest Int.
 - A new feature may need a small edit from a caller that lists every kind of refusal, builds a
   `Visit` by hand, or has a pattern that lists every field of a task. Other callers should need
   none.
