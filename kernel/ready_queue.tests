@@ -1,4 +1,4 @@
-fn job(priority: Int, release: Ticks) -> Job { Job { task: 0, priority, release, input: "" } }
+import /tests/helpers { job }
 
 // Accepts every offer, as a copy engine would that needs `ticks_each` for a job.
 fn drain(jobs: [Job], ticks_each: Ticks) -> List<(Size, Ticks)> {
@@ -15,21 +15,32 @@ fn drain(jobs: [Job], ticks_each: Ticks) -> List<(Size, Ticks)> {
 test "with no jobs there's no offer" { expect drain([], 1).is_empty() }
 
 test "an urgent job goes first, but not before its release" {
-  expect drain([job(5, 0), job(4, 0), job(1, 10), job(0, 11)], 10)
-    == [(1, 0), (2, 10), (3, 20), (0, 30)]
+  jobs = [
+    job(priority: 5),
+    job(priority: 4),
+    job(priority: 1, release: 10),
+    job(priority: 0, release: 11),
+  ]
+  expect drain(jobs, 10) == [(1, 0), (2, 10), (3, 20), (0, 30)]
 }
 
 test "a tie goes to the earlier release, and then to the earlier place in the list" {
-  expect drain([job(1, 3), job(1, 2), job(1, 3), job(1, 0)], 10)
-    == [(3, 0), (1, 10), (0, 20), (2, 30)]
+  jobs = [
+    job(priority: 1, release: 3),
+    job(priority: 1, release: 2),
+    job(priority: 1, release: 3),
+    job(priority: 1),
+  ]
+  expect drain(jobs, 10) == [(3, 0), (1, 10), (0, 20), (2, 30)]
 }
 
 test "time skips to the next release when nothing is waiting" {
-  expect drain([job(0, 1_000_000), job(9, 50)], 1) == [(1, 50), (0, 1_000_000)]
+  jobs = [job(priority: 0, release: 1_000_000), job(priority: 9, release: 50)]
+  expect drain(jobs, 1) == [(1, 50), (0, 1_000_000)]
 }
 
 test "an offer that isn't accepted can be overtaken, and time never runs back" {
-  jobs = [job(5, 10), job(1, 12)]
+  jobs = [job(priority: 5, release: 10), job(priority: 1, release: 12)]
   var queue = ReadyQueue.new(jobs)
   expect queue.offer(0) == Offer { job: 0, urgency: 5, at: 10, loads_before_release: 0 }
   expect queue.offer(4) == Offer { job: 0, urgency: 5, at: 10, loads_before_release: 0 }
@@ -37,7 +48,12 @@ test "an offer that isn't accepted can be overtaken, and time never runs back" {
 }
 
 test "an offer says how many jobs had been accepted before its job's release" {
-  jobs = [job(5, 0), job(5, 0), job(9, 1), job(0, 11)]
+  jobs = [
+    job(priority: 5),
+    job(priority: 5),
+    job(priority: 9, release: 1),
+    job(priority: 0, release: 11),
+  ]
   var queue = ReadyQueue.new(jobs), counts = List<(Size, Size)>()
   while queue.offer(10 * counts.size) is some(offer) {
     queue.accept()
@@ -48,7 +64,7 @@ test "an offer says how many jobs had been accepted before its job's release" {
 }
 
 test "a reader isn't offered until its source's unload is known, and time waits for that" {
-  jobs = [job(5, 0), Job { ..job(0, 0), sources: [0] }, job(5, 100)]
+  jobs = [job(priority: 5), job(priority: 0, sources: [0]), job(priority: 5, release: 100)]
   var queue = ReadyQueue.new(jobs)
   expect queue.offer(0)?.job == 0
   queue.accept()

@@ -1,16 +1,22 @@
-fn job(priority: Int, sources: [Size] = []) -> Job {
-  Job { task: 0, priority, release: 0, input: "", sources }
-}
+import /tests/helpers { job }
 
 test "a job that nothing reads keeps its priority" {
   expect of_each([]).is_empty()
-  expect of_each([job(9), job(-3)]) == [9, -3]
+  expect of_each([job(priority: 9), job(priority: -3)]) == [9, -3]
 }
 
 test "a job is as urgent as its most urgent reader, directly or through others" {
-  expect of_each([job(9), job(4, [0]), job(8, [0]), job(1, [2]), job(7, [0])]) == [1, 4, 1, 1, 7]
+  jobs = [
+    job(priority: 9),
+    job(priority: 4, sources: [0]),
+    job(priority: 8, sources: [0]),
+    job(priority: 1, sources: [2]),
+    job(priority: 7, sources: [0]),
+  ]
+  expect of_each(jobs) == [1, 4, 1, 1, 7]
 }
 
 test "a reader gains nothing from its sources, or from their other readers" {
-  expect of_each([job(1), job(5, [0]), job(0, [0])]) == [0, 5, 0]
+  jobs = [job(priority: 1), job(priority: 5, sources: [0]), job(priority: 0, sources: [0])]
+  expect of_each(jobs) == [0, 5, 0]
 }

@@ -1,9 +1,7 @@
+import /tests/helpers { job }
+
 const machine = Machine { half_size: 8, bytes_per_tick: 4, setup_ticks: 2 }
 const tasks: List<Task> = [Task { code: [1, 2, 3], output_size: 2, compute_ticks: 1 }]
-
-fn job(task: Size, input: [u8], sources: [Size] = []) -> Job {
-  Job { task, priority: 0, release: 0, input, sources }
-}
 
 test "a copy takes its setup, and then whole ticks for its bytes" {
   expect [0, 1, 4, 5].map(bytes => machine.copy_ticks(bytes)) == [2, 3, 3, 4]
@@ -18,8 +16,10 @@ test "a copy that's too long to count has no length" {
 }
 
 test "code, input and output may fill a half, but not overflow it" {
-  expect check_jobs(machine, tasks, [job(0, "abc")]) succeeds
-  expect check_jobs(machine, tasks, [job(0, "abc"), job(0, "abcd")]) fails :too_large(TooLarge {
+  expect check_jobs(machine, tasks, [job(0, input: "abc")]) succeeds
+
+  jobs = [job(0, input: "abc"), job(0, input: "abcd")]
+  expect check_jobs(machine, tasks, jobs) fails :too_large(TooLarge {
     job: 1,
     needed: 9,
     half_size: 8,
@@ -27,8 +27,8 @@ test "code, input and output may fill a half, but not overflow it" {
 }
 
 test "a source's results count toward fitting, once for each time it's named" {
-  expect check_jobs(machine, tasks, [job(0, ""), job(0, "a", [0])]) succeeds
-  expect check_jobs(machine, tasks, [job(0, ""), job(0, "", [0, 0])]) fails :too_large(TooLarge {
+  expect check_jobs(machine, tasks, [job(0), job(0, input: "a", sources: [0])]) succeeds
+  expect check_jobs(machine, tasks, [job(0), job(0, sources: [0, 0])]) fails :too_large(TooLarge {
     job: 1,
     needed: 9,
     half_size: 8,
@@ -36,25 +36,27 @@ test "a source's results count toward fitting, once for each time it's named" {
 }
 
 test "a job has to name a task that exists" {
-  expect check_jobs(machine, tasks, [job(1, "")]) fails :unknown_task(UnknownTask {
-    job: 0,
-    task: 1,
-  })
+  expect check_jobs(machine, tasks, [job(1)]) fails :unknown_task(UnknownTask { job: 0, task: 1 })
 }
 
 test "a source has to be an earlier job, whatever its release" {
-  late = Job { ..job(0, ""), release: 100 }
-  expect check_jobs(machine, tasks, [late, job(0, "", [0])]) succeeds
+  late = job(0, release: 100)
+  expect check_jobs(machine, tasks, [late, job(0, sources: [0])]) succeeds
 
   source = each(1, 2, 3, 1 << 56)
-  jobs = [late, job(0, "", [0, source, 9]), late]
+  jobs = [late, job(0, sources: [0, source, 9]), late]
   expect check_jobs(machine, tasks, jobs) fails :bad_source(BadSource { job: 1, source })
 }
 
 test "the first faulty job is refused: for its task, then its sources, then its size" {
-  expect check_jobs(machine, tasks, [job(1, "too large", [0])]) fails :unknown_task(_)
-  expect check_jobs(machine, tasks, [job(0, "too large", [0]), job(1, "")]) fails :bad_source(_)
-  expect check_jobs(machine, tasks, [job(0, "too large"), job(1, "", [1])]) fails :too_large(_)
+  three_faults = [job(1, input: "too large", sources: [0])]
+  expect check_jobs(machine, tasks, three_faults) fails :unknown_task(_)
+
+  two_faults = [job(0, input: "too large", sources: [0]), job(1)]
+  expect check_jobs(machine, tasks, two_faults) fails :bad_source(_)
+
+  one_fault = [job(0, input: "too large"), job(1, sources: [1])]
+  expect check_jobs(machine, tasks, one_fault) fails :too_large(_)
 }
 
 test "a refusal says which job is at fault" {

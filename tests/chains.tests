@@ -1,6 +1,7 @@
 // The worked examples of jobs that read other jobs' results.
 
-import overlap { BadSource, Blocking, Job, Machine, Report, Schedule, Span, Task }
+import overlap { BadSource, Blocking, Job, Machine, Report, Schedule, Task }
+import ./helpers { job, phases, refusal_of, shown }
 
 const machine = Machine { half_size: 16, bytes_per_tick: 1 }
 const f = 0
@@ -12,16 +13,6 @@ const tasks: List<Task> = [
   Task { code: "ddd", output_size: 1, compute_ticks: 5 },
   Task { code: "z", output_size: 0, compute_ticks: 3 },
 ]
-
-fn job(
-  task: Size,
-  sources: [Size] = [],
-  priority: Int = 1,
-  release: Size = 0,
-  input: [u8] = "",
-) -> Job {
-  Job { task, priority, release, input, sources }
-}
 
 // Runs the jobs, and returns the input that each one saw too. F writes 1, 2, 3, 4, and D writes 7.
 fn run(jobs: [Job]) -> (Report, List<List<u8>>) {
@@ -36,18 +27,10 @@ fn run(jobs: [Job]) -> (Report, List<List<u8>>) {
   (report, seen)
 }
 
-fn shown(span: Span) -> Text { "{span.start}-{span.end}" }
-
-// A job's load, compute and unload.
-fn phases(schedule: Schedule, number: Size) -> Text {
-  visit = schedule.visit(number)
-  [visit.load, visit.compute, visit.unload].map(shown).join(" ")
-}
-
 test "a reader loads its own input and its source's results, once those are in main memory" {
-  (report, seen) = run([job(f, input: "abcd"), job(d, [0], input: "\t")])
-  expect phases(report.schedule, 0) == "0-6 6-16 16-20"
-  expect phases(report.schedule, 1) == "20-28 28-33 33-34"
+  (report, seen) = run([job(f, input: "abcd"), job(d, input: "\t", sources: [0])])
+  expect phases(report.schedule.visit(0)) == "0-6 6-16 16-20"
+  expect phases(report.schedule.visit(1)) == "20-28 28-33 33-34"
 
   reader = report.schedule.visit(1)
   expect (reader.ready, reader.half, reader.response_ticks()) == (20, 1, 34)
@@ -56,7 +39,7 @@ test "a reader loads its own input and its source's results, once those are in m
 }
 
 test "a reader that's released after its source's unload is ready at its release" {
-  jobs = [job(f, input: "abcd"), job(d, [0], release: 50, input: "\t")]
+  jobs = [job(f, input: "abcd"), job(d, release: 50, input: "\t", sources: [0])]
   reader = Schedule.new(machine, tasks, jobs).visit(1)
   expect (reader.ready, shown(reader.load), reader.response_ticks()) == (50, "50-58", 14)
 }
@@ -64,13 +47,13 @@ test "a reader that's released after its source's unload is ready at its release
 test "pushing back a source's unload makes its reader ready later, but doesn't block it" {
   schedule = Schedule.new(machine, tasks, [
     job(f, input: "abcd"),
-    job(d, [0], input: "\t"),
+    job(d, input: "\t", sources: [0]),
     job(f, priority: 5, release: 14, input: "abcdefgh"),
   ])
 
-  expect phases(schedule, 2) == "14-24 24-34 36-40"
+  expect phases(schedule.visit(2)) == "14-24 24-34 36-40"
   expect shown(schedule.visit(0).unload) == "24-28" and schedule.blocking(0).total() == 8
-  expect phases(schedule, 1) == "28-36 36-41 41-42"
+  expect phases(schedule.visit(1)) == "28-36 36-41 41-42"
   expect (schedule.visit(1).ready, schedule.visit(1).half) == (28, 0)
   expect schedule.blocking(1).total() == 0
 }
@@ -78,8 +61,8 @@ test "pushing back a source's unload makes its reader ready later, but doesn't b
 test "a whole chain is as urgent as its last reader, even before that's released" {
   schedule = Schedule.new(machine, tasks, [
     job(f, priority: 9),
-    job(d, [0], priority: 8),
-    job(z, [1], release: 100),
+    job(d, priority: 8, sources: [0]),
+    job(z, priority: 1, release: 100, sources: [1]),
     job(d, priority: 5),
   ])
 
@@ -91,7 +74,7 @@ test "a whole chain is as urgent as its last reader, even before that's released
 }
 
 test "results arrive in the order named, as often as they're named, and to every reader" {
-  (report, seen) = run([job(f), job(d), job(d, [1, 0, 1]), job(z, [0])])
+  (report, seen) = run([job(f), job(d), job(d, sources: [1, 0, 1]), job(z, sources: [0])])
   schedule = report.schedule
   expect (schedule.visit(3).ready, shown(schedule.visit(3).load)) == (16, "16-21")
   expect seen[3] == [1, 2, 3, 4]
@@ -103,44 +86,33 @@ test "results arrive in the order named, as often as they're named, and to every
 }
 
 test "a source with no output still has to be unloaded first" {
-  (report, seen) = run([job(z), job(d, [0]), job(f, priority: 5)])
-  expect phases(report.schedule, 0) == "0-1 1-4 4-5"
-  expect phases(report.schedule, 2) == "1-3 4-14 14-18"
-  expect phases(report.schedule, 1) == "5-8 14-19 19-20"
+  (report, seen) = run([job(z), job(d, sources: [0]), job(f, priority: 5)])
+  expect phases(report.schedule.visit(0)) == "0-1 1-4 4-5"
+  expect phases(report.schedule.visit(2)) == "1-3 4-14 14-18"
+  expect phases(report.schedule.visit(1)) == "5-8 14-19 19-20"
   expect report.schedule.visit(1).ready == 5 and seen[1].is_empty()
   expect report.schedule.blocking(1)
     == Blocking { before_load: 0, before_compute: 6, before_unload: 0 }
 }
 
 test "a tie goes to the earlier release, and not to the job that was ready first" {
-  schedule = Schedule.new(machine, tasks, [job(f), job(z, release: 14), job(d, [0])])
+  schedule = Schedule.new(machine, tasks, [job(f), job(z, release: 14), job(d, sources: [0])])
   expect shown(schedule.visit(0).unload) == "12-16"
   expect (schedule.visit(1).ready, schedule.visit(2).ready) == (14, 16)
   expect (shown(schedule.visit(2).load), shown(schedule.visit(1).load)) == ("16-23", "23-24")
 }
 
-// The refusal's words, or none if the workload ran. No job of a refused workload may run.
-fn refusal_of(jobs: [Job]) -> Text? {
-  var ran = 0
-  _ = overlap.run(machine, tasks, jobs, (_, edit _) => { ran += 1 }) catch refusal {
-    expect ran == 0
-    return "{refusal}"
-  }
-
-  none
-}
-
 test "a reader has to fit in a half along with its sources' results" {
-  just_fits = [job(f), job(d, [0, 0], input: "abcd")]
-  expect refusal_of(just_fits) is none
-  expect shown(Schedule.new(machine, tasks, just_fits).visit(1).load) == "16-31"
-  expect refusal_of([job(f), job(d, [0, 0], input: "abcde")])
+  just_fits = [job(f), job(d, input: "abcd", sources: [0, 0])]
+  (report, _) = run(just_fits)
+  expect shown(report.schedule.visit(1).load) == "16-31"
+  expect refusal_of(machine, tasks, [job(f), job(d, input: "abcde", sources: [0, 0])])
     == "job 1 needs 17 bytes, but a half holds 16"
 }
 
 test "a reader is refused for its first bad source, ahead of its size" {
   input = List.filled(50, u8(0))
-  jobs = [job(f), job(d, [0, 1, 7], input: input)]
-  expect refusal_of(jobs) == "job 1 names source 1, which isn't an earlier job"
+  jobs = [job(f), job(d, input: input, sources: [0, 1, 7])]
+  expect refusal_of(machine, tasks, jobs) == "job 1 names source 1, which isn't an earlier job"
   expect Schedule.new(machine, tasks, jobs) fails :bad_source(BadSource { job: 1, source: 1 })
 }

@@ -1,6 +1,7 @@
 // The worked examples of tasks that share their code by name.
 
-import overlap { Job, Machine, Schedule, Span, Task }
+import overlap { Job, Machine, Schedule, Task }
+import ./helpers { job, phases, refusal_of, shown }
 
 const machine = Machine { half_size: 16, bytes_per_tick: 1 }
 const filter: List<u8> = [1, 2, 3, 4, 5, 6]
@@ -13,10 +14,6 @@ const named: List<Task> = [
   Task { code: filter, output_size: 3, compute_ticks: 10, code_name: "filter" },
   Task { code: [8, 9], output_size: 1, compute_ticks: 5 },
 ]
-
-fn job(task: Size, release: Size = 0, input: [u8] = "in") -> Job {
-  Job { task, priority: 1, release, input }
-}
 
 // What a job's program was given.
 data Seen { task: Size = 0, code: List<u8> = [], input: List<u8> = [], output_size: Size = 0 }
@@ -38,14 +35,6 @@ fn run(tasks: [Task], jobs: [Job]) -> (Schedule, List<Seen>) {
   (report.schedule, seen)
 }
 
-fn shown(span: Span) -> Text { "{span.start}-{span.end}" }
-
-// A job's load, compute and unload.
-fn phases(schedule: Schedule, number: Size) -> Text {
-  visit = schedule.visit(number)
-  [visit.load, visit.compute, visit.unload].map(shown).join(" ")
-}
-
 // Each load in order, with its half and what became of its code.
 fn loads(schedule: Schedule) -> List<Text> {
   schedule.visits.map(visit => {
@@ -55,10 +44,11 @@ fn loads(schedule: Schedule) -> List<Text> {
 }
 
 test "a job skips code that another task of its name left, and keeps its own task, size and time" {
-  (schedule, seen) = run(named, [job(s), job(l, 20)])
+  jobs = [job(s, input: "in"), job(l, release: 20, input: "in")]
+  (schedule, seen) = run(named, jobs)
   expect loads(schedule) == ["0-8 in 0, loaded", "20-22 in 0, skipped"]
-  expect phases(schedule, 0) == "0-8 8-12 12-13"
-  expect phases(schedule, 1) == "20-22 22-32 32-35"
+  expect phases(schedule.visit(0)) == "0-8 8-12 12-13"
+  expect phases(schedule.visit(1)) == "20-22 22-32 32-35"
   expect schedule.visit(1).task == l
   expect seen[1] == Seen { task: l, code: filter, input: "in", output_size: 3 }
 }
@@ -70,54 +60,67 @@ test "tasks with no names, empty names or different names each load their code" 
 
   empty = named.map(task => Task { ..task, code_name: "" })
   capital: List<Task> = [named[s], Task { ..named[l], code_name: "Filter" }]
-  (schedule, _) = run(each(unnamed, empty, capital), [job(s), job(l, 20)])
+  jobs = [job(s, input: "in"), job(l, release: 20, input: "in")]
+  (schedule, _) = run(each(unnamed, empty, capital), jobs)
   expect loads(schedule) == ["0-8 in 0, loaded", "20-28 in 1, loaded"]
-  expect phases(schedule, 1) == "20-28 28-38 38-41"
+  expect phases(schedule.visit(1)) == "20-28 28-38 38-41"
 }
 
 test "each half has to load the named code once" {
-  (schedule, _) = run(named, [job(s), job(l), job(l), job(s)])
+  jobs = [job(s, input: "in"), job(l, input: "in"), job(l, input: "in"), job(s, input: "in")]
+  (schedule, _) = run(named, jobs)
   expect schedule.visits.map(visit => visit.job) == [0, 1, 2, 3]
   expect loads(schedule)
     == ["0-8 in 0, loaded", "8-16 in 1, loaded", "17-19 in 0, skipped", "29-31 in 1, skipped"]
 }
 
 test "named code waits in its half while another task uses the other" {
-  (schedule, _) = run(named, [job(s), job(d, 20), job(l, 40)])
+  jobs = [job(s, input: "in"), job(d, release: 20, input: "in"), job(l, release: 40, input: "in")]
+  (schedule, _) = run(named, jobs)
   expect loads(schedule) == ["0-8 in 0, loaded", "20-24 in 1, loaded", "40-42 in 0, skipped"]
 }
 
 test "named code that has been overwritten is loaded again" {
-  (schedule, _) = run(named, [job(s), job(d), job(d), job(l, 40)])
+  jobs = [
+    job(s, input: "in"),
+    job(d, input: "in"),
+    job(d, input: "in"),
+    job(l, release: 40, input: "in"),
+  ]
+  (schedule, _) = run(named, jobs)
   expect loads(schedule)
     == ["0-8 in 0, loaded", "8-12 in 1, loaded", "13-17 in 0, loaded", "40-48 in 1, loaded"]
 }
 
 test "a reader skips the code that its source left" {
-  (schedule, seen) = run(named, [job(l), Job { ..job(s, input: ""), sources: [0] }])
-  expect schedule.visit(1).ready == 21 and phases(schedule, 1) == "21-24 24-28 28-29"
+  jobs = [job(l, input: "in"), job(s, sources: [0])]
+  (schedule, seen) = run(named, jobs)
+  expect schedule.visit(1).ready == 21 and phases(schedule.visit(1)) == "21-24 24-28 28-29"
   expect loads(schedule)[1] == "21-24 in 0, skipped"
   expect seen[1].input == [7, 8, 9]
 }
 
 test "code counts toward fitting in a half, even if its load would be skipped" {
-  _ = run(named, [job(s), job(l, 20, "12345678")]) catch refusal {
-    expect "{refusal}" == "job 1 needs 17 bytes, but a half holds 16"
-    return
-  }
-
-  panic("the workload was accepted")
+  jobs = [job(s, input: "in"), job(l, release: 20, input: "12345678")]
+  expect refusal_of(machine, named, jobs) == "job 1 needs 17 bytes, but a half holds 16"
 }
 
 test "a job whose code is waiting doesn't go ahead of an earlier one" {
-  (schedule, _) = run(named, [job(s), job(d, 20), job(l, 20)])
+  jobs = [job(s, input: "in"), job(d, release: 20, input: "in"), job(l, release: 20, input: "in")]
+  (schedule, _) = run(named, jobs)
   expect schedule.visits.map(visit => visit.job) == [0, 1, 2]
 }
 
 test "a job sees its own code, even if its task's name is also used for other bytes" {
   other = each<List<u8>>([1, 2, 3, 4, 5, 0], [1, 2, 3], [1, 2, 3, 4, 5, 6, 7], [])
   tasks = [Task { ..named[s], code: other }, named[s], named[l]]
-  (schedule, seen) = run(tasks, [job(0), job(1, 20), job(2, 40), job(0, 60)])
+  jobs = [
+    job(0, input: "in"),
+    job(1, release: 20, input: "in"),
+    job(2, release: 40, input: "in"),
+    job(0, release: 60, input: "in"),
+  ]
+  (schedule, seen) = run(tasks, jobs)
   expect seen.map(given => given.code) == [other, filter, filter, other]
   expect schedule.visits.map(visit => (Int(visit.half), visit.skipped_code))
     == [(0, false), (1, false), (1, true), (0, true)]

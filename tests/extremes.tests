@@ -1,4 +1,5 @@
 import overlap { Blocking, Job, Machine, Refusal, Schedule, Task }
+import ./helpers { refusal_of }
 import ./workloads { for_workloads }
 
 // A failure is fine here, but a panic isn't.
@@ -70,17 +71,16 @@ test "the fastest bus moves anything in a tick" {
   expect Schedule.new(machine, [task], [job]).visit(0).response_ticks() == 3
 }
 
-fn refusal_of_reader(source_count: Size) -> Text {
+fn refusal_of_reader(source_count: Size) -> Text? {
   machine = Machine { half_size: 1 << 56, bytes_per_tick: 1 }
   tasks = [1 << 56, 0].map(output_size => Task { code: [], output_size, compute_ticks: 1 })
   source = Job { task: 0, priority: 0, release: 0, input: "" }
   reader = Job { ..source, task: 1, sources: List.filled(source_count, 0) }
-  _ = Schedule.new(machine, tasks, [source, reader]) catch refusal { return "{refusal}" }
-  "accepted"
+  refusal_of(machine, tasks, [source, reader])
 }
 
 test "a job whose sources write more than an Int can count is refused" {
-  expect refusal_of_reader(1) == "accepted"
+  expect refusal_of_reader(1) is none
   expect refusal_of_reader(127) == "job 1 needs {127 << 56} bytes, but a half holds {1 << 56}"
   expect refusal_of_reader(each(128, 256, 100_000))
     == "job 1 needs at least {Int.max_value()} bytes, but a half holds {1 << 56}"

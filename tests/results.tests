@@ -1,5 +1,6 @@
 import overlap { Job, Machine, Schedule, Task, Work }
 import random
+import ./helpers { job }
 import ./workloads { Workload, for_workloads, with_large_jobs }
 
 // Makes each byte of the output depend on the job, and on every byte of its code and input.
@@ -67,13 +68,12 @@ test "code that's skipped is whole, after jobs that filled the rest of its half"
 const machine = Machine { half_size: 8, bytes_per_tick: 1 }
 const tasks: List<Task> = [Task { code: [7], output_size: 2, compute_ticks: 3 }]
 
-fn job(input: [u8]) -> Job { Job { task: 0, priority: 0, release: 0, input } }
-
 data Crashed { job: Int }
 
 test "a failure in a job's program ends the run, and reaches the caller" {
   var ran = 0
-  expect overlap.run(machine, tasks, [job("a"), job("b"), job("c")], (work, edit _) => {
+  jobs = [job(input: "a"), job(input: "b"), job(input: "c")]
+  expect overlap.run(machine, tasks, jobs, (work, edit _) => {
     ran += 1
     if work.input == "b" { fail Crashed { job: work.job } }
   }) fails Crashed { job: 1 }
@@ -83,15 +83,15 @@ test "a failure in a job's program ends the run, and reaches the caller" {
 
 test "no job runs if any is refused" {
   var ran = 0
-  expect overlap.run(machine, tasks, [job("a"), job("too large")], (_, edit _) => {
-    ran += 1
-  }) fails :too_large(_)
+  jobs = [job(input: "a"), job(input: "too large")]
+  expect overlap.run(machine, tasks, jobs, (_, edit _) => { ran += 1 }) fails :too_large(_)
 
   expect ran == 0
 }
 
 test "a half costs only as much memory as its jobs use" {
   huge = Machine { ..machine, half_size: 1 << 50 }
-  report = overlap.run(huge, tasks, [job("a")], (work, edit output) => output.fill(work.input[0]))
+  jobs = [job(input: "a")]
+  report = overlap.run(huge, tasks, jobs, (work, edit output) => output.fill(work.input[0]))
   expect report.result(0) == "aa"
 }

@@ -1,6 +1,7 @@
 // What an urgent reader does to other jobs, and the two remedies that the README gives.
 
 import overlap { Job, Machine, Schedule, Task }
+import ./helpers { job }
 
 const machine = Machine { half_size: 64, bytes_per_tick: 1 }
 const quick = 0
@@ -11,19 +12,14 @@ const tasks: List<Task> = [
   Task { code: "", output_size: 1, compute_ticks: 100 },
 ]
 
-fn job(task: Size, priority: Int, release: Size = 0, sources: [Size] = []) -> Job {
-  Job { task, priority, release, input: "", sources }
-}
-
 // The response and the blocking of an urgent job that comes after fifty slow ones. If there's a
 // summary, it reads those fifty a billion ticks later.
 fn urgent_figures(summary_priority: Int?) -> (Int, Int) {
-  var jobs = List.filled(50, job(slow, 9))
-  jobs.push(job(quick, 0, release: 5))
+  var jobs = List.filled(50, job(slow, priority: 9))
+  jobs.push(job(quick, priority: 0, release: 5))
   if summary_priority is some(priority) {
-    jobs.push(
-      job(quick, priority, release: 1_000_000_000, sources: List.filled_by(50, i => Size(i)))
-    )
+    slow_jobs = List.filled_by(50, i => Size(i))
+    jobs.push(job(quick, priority: priority, release: 1_000_000_000, sources: slow_jobs))
   }
 
   schedule = Schedule.new(machine, tasks, jobs)
@@ -47,10 +43,15 @@ fn calls(jobs: [Job]) -> List<Size> {
 }
 
 test "an urgent reader makes two windows of one task run out of order" {
-  expect calls([job(quick, 5), job(quick, 5), job(quick, 0, sources: [1])]) == [1, 0, 2]
+  jobs = [job(quick, priority: 5), job(quick, priority: 5), job(quick, priority: 0, sources: [1])]
+  expect calls(jobs) == [1, 0, 2]
 }
 
 test "a window that reads the last one runs after it" {
-  jobs = [job(quick, 5), job(quick, 5, sources: [0]), job(quick, 0, sources: [1])]
+  jobs = [
+    job(quick, priority: 5),
+    job(quick, priority: 5, sources: [0]),
+    job(quick, priority: 0, sources: [1]),
+  ]
   expect calls(jobs) == [0, 1, 2]
 }
