@@ -1,29 +1,23 @@
 #!/bin/sh
 # The worked examples of a recorder that mustn't crash, which runs two jobs and reads the report.
 set -eu
-. test/support/caller.sh
+. test/support/recorder.sh
 
-# Releases a program that says $line, runs $jobs, and then does what's on standard input.
-recorder() {
-  cat >src/main.stet <<STET
-$line
-
-import lab/overlap { Job, Machine, Task }
-
-fn main() {
-  machine = Machine { half_size: 64, bytes_per_tick: 2, setup_ticks: 1 }
-  tasks = [Task { code: [100], output_size: 1, compute_ticks: 10 }]
-  jobs = $jobs
+# Takes a program's first line and its jobs. Releases a recorder that runs them, and then does what's
+# on standard input.
+release_recorder() {
+  write_recorder "$1" 1 <<STET
+  jobs = $2
   report = overlap.run(machine, tasks, jobs, (_, edit output) => output.fill(1))
 $(cat)
-}
 STET
 
   expect_release
 }
 
+# Takes the same two arguments.
 examples() {
-  recorder <<'STET'
+  release_recorder "$1" "$2" <<'STET'
   for job in 0..report.schedule.visits.size {
     done = report.schedule.visit(job).unload.end
     Console.print("{report.result(job)[0]} {done} {report.schedule.blocking(job).total()}")
@@ -32,7 +26,7 @@ STET
   expect_output "1 15 0
 1 25 6" 5@0 1@4
 
-  recorder <<'STET'
+  release_recorder "$1" "$2" <<'STET'
   for visit in report.schedule.visits {
     Console.print("{report.result(visit.job).map(byte => Int(byte))}")
   }
@@ -40,7 +34,7 @@ STET
   expect_output "[1]
 [1]" 5@0 1@4
 
-  recorder <<'STET'
+  release_recorder "$1" "$2" <<'STET'
   if Env.args().last()?.to_int() is some(job) and 0 <= job < report.schedule.visits.size {
     Console.print("{report.result(job)[0]}")
   } else {
@@ -50,7 +44,7 @@ STET
   expect_output "1" 5@0 1@4 1
   expect_output "no such job" 5@0 1@4 2
 
-  recorder <<'STET'
+  release_recorder "$1" "$2" <<'STET'
   planned = overlap.Schedule.new(machine, tasks, jobs)
   for job in 0..report.schedule.visits.size {
     done = report.schedule.visit(job).unload.end
@@ -83,5 +77,5 @@ given='Env.args().filter_map(arg => {
   })'
 
 for line in "must only panic explicitly" "must not panic"; do
-  for jobs in "$fixed" "$given"; do examples; done
+  for jobs in "$fixed" "$given"; do examples "$line" "$jobs"; done
 done
