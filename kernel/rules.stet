@@ -1,6 +1,7 @@
 // The rules that a schedule is proved to keep. Nothing here is compiled.
 
-part rules/blocked, rules/choices, rules/promptness, rules/refusals, rules/sources, rules/waiting
+part rules/blocked, rules/choices, rules/promptness, rules/refusals
+part rules/sizes, rules/sources, rules/waiting
 
 import ./visit { Span, Visit }
 import ./workload { Job, Machine, Refusal, Task }

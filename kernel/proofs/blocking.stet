@@ -83,7 +83,7 @@ proof fn count_before_load(visits: [Visit], position: Int, until: Int) {
 
     // The tick goes to whichever of the two jobs held the load up, if either did.
     held_one_more_tick(visits, first, position, until - 1)
-    held_one_more_tick(visits, first + 1, position, until - 1)  // The second of them.
+    held_one_more_tick(visits, first + 1, position, until - 1)
   }
 }
 

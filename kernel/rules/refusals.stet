@@ -2,33 +2,6 @@
 
 part of rules
 
-pub spec fn has_known_sources(tasks: [Task], jobs: [Job], job: Job) -> Bool {
-  every source in job.sources { source < jobs.size and jobs[source].task < tasks.size }
-}
-
-pub spec fn output_size_of(tasks: [Task], jobs: [Job], number: Size) -> Int {
-  job = jobs.get(number) else return 0
-  tasks.get(job.task)?.output_size else 0
-}
-
-pub spec fn results_size(tasks: [Task], jobs: [Job], sources: [Size]) -> Int {
-  claim result >= 0
-
-  sources.sum(source => output_size_of(tasks, jobs, source))
-}
-
-pub spec fn input_size_of(tasks: [Task], jobs: [Job], job: Job) -> Int {
-  job.input.size + results_size(tasks, jobs, job.sources)
-}
-
-pub spec fn bytes_of(task: Task, input_size: Int) -> Int {
-  task.code.size + input_size + task.output_size
-}
-
-pub spec fn reads_earlier_jobs(job: Job, number: Int) -> Bool {
-  every source in job.sources { source < number }
-}
-
 // Whether nothing is wrong with any of the first `count` jobs.
 pub spec fn fit_up_to(machine: Machine, tasks: [Task], jobs: [Job], count: Int) -> Bool {
   count <= jobs.size and every number in 0..count {
@@ -40,24 +13,6 @@ pub spec fn fit_up_to(machine: Machine, tasks: [Task], jobs: [Job], count: Int) 
 
 pub spec fn all_fit(machine: Machine, tasks: [Task], jobs: [Job]) -> Bool {
   fit_up_to(machine, tasks, jobs, jobs.size)
-}
-
-// The ticks that a job would take if it ran alone, and had to load its code.
-pub spec fn ticks_alone(machine: Machine, tasks: [Task], jobs: [Job], job: Job) -> Int {
-  claim result >= 0
-
-  task = tasks.get(job.task) else return 0
-  ticks_of(machine, task, input_size_of(tasks, jobs, job))
-}
-
-pub spec fn ticks_of(machine: Machine, task: Task, input_size: Int) -> Int {
-  ticks_to_copy(machine, task.code.size + input_size)
-    + task.compute_ticks
-    + ticks_to_copy(machine, task.output_size)
-}
-
-spec fn ticks_to_copy(machine: Machine, bytes: Int) -> Int {
-  max(1, machine.setup_ticks + bytes.ceil_div(machine.bytes_per_tick))
 }
 
 // Whether an Int could count to the end even if the jobs ran one at a time, after the last release.

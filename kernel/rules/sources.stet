@@ -2,6 +2,14 @@
 
 part of rules
 
+pub spec fn has_known_sources(tasks: [Task], jobs: [Job], job: Job) -> Bool {
+  every source in job.sources { source < jobs.size and jobs[source].task < tasks.size }
+}
+
+pub spec fn reads_earlier_jobs(job: Job, number: Int) -> Bool {
+  every source in job.sources { source < number }
+}
+
 pub spec fn all_read_earlier_jobs(jobs: [Job]) -> Bool {
   every number, job in jobs { reads_earlier_jobs(job, number) }
 }
