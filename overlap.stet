@@ -46,26 +46,14 @@ pub fn run<E>(
   jobs: [Job],
   program: fn(Work, edit [u8]) fails E,
 ) -> Report fails Refusal | E {
-  claim if succeeds { rules.all_fit(machine, tasks, jobs) }
   claim if fails Refusal(refusal) {
     rules.justifies(refusal, machine, tasks, jobs) and local_memory.call_program never called
   }
 
-  claim if succeeds { rules.runs_each_once(result.schedule.visits, jobs) }
   claim if succeeds {
-    rules.all_take_their_time(result.schedule.visits, machine, tasks, jobs)
+    rules.is_schedule_of(result.schedule.visits, machine, tasks, jobs)
   }
 
-  claim if succeeds {
-    rules.all_wait_for_their_sources(result.schedule.visits, jobs)
-  }
-
-  claim if succeeds { rules.run_at_their_urgencies(result.schedule.visits, jobs) }
-  claim if succeeds {
-    rules.skips_just_the_code_that_is_there(result.schedule.visits, tasks)
-  }
-
-  claim if succeeds { rules.picks_its_halves(result.schedule.visits, tasks) }
   claim if succeeds {
     Schedule.new(machine, tasks, jobs) returns planned and planned.visits == result.schedule.visits
   }

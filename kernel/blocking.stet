@@ -21,7 +21,7 @@ pub fn Blocking.total(self) -> Int { @before_load + @before_compute + @before_un
 // would have to prove its `proved require` again.
 internal fn suffered_by(visits: [Visit], position: Size) -> Blocking {
   require position < visits.size
-  proved require is_planned(visits)
+  proved require rules.is_well_planned(visits)
 
   spec own = visits[position]
 
@@ -56,7 +56,7 @@ internal fn suffered_by(visits: [Visit], position: Size) -> Blocking {
 // No less urgent job starts to load while this one waits. So only the last two that started before
 // it was ready can block it, however long it waits.
 fn before_load(visits: [Visit], position: Size) -> Int {
-  proved require position < visits.size and is_planned(visits)
+  proved require position < visits.size and rules.is_well_planned(visits)
 
   spec own = visits[position]
 

@@ -51,27 +51,9 @@ spec fn Planner.end(self) -> Int { @visits.last()?.unload.end else 0 }
 pub fn plan(machine: Machine, tasks: [Task], jobs: [Job]) -> List<Visit> fails Refusal {
   claim never panics
   claim terminates
-  claim if succeeds { rules.all_fit(machine, tasks, jobs) }
+  claim if succeeds { rules.is_well_planned(result) }
+  claim if succeeds { rules.is_schedule_of(result, machine, tasks, jobs) }
   claim if fails refusal { rules.justifies(refusal, machine, tasks, jobs) }
-  claim if succeeds {
-    rules.is_safe(result) and rules.skips_just_the_code_that_is_there(result, tasks)
-  }
-
-  claim if succeeds { rules.all_take_their_time(result, machine, tasks, jobs) }
-  claim if succeeds {
-    rules.runs_each_once(result, jobs) and rules.loads_most_urgent_first(result)
-  }
-
-  claim if succeeds {
-    rules.is_prompt(result) and rules.counts_loads_before_release(result)
-  }
-
-  claim if succeeds {
-    rules.settles_its_ties(result) and rules.picks_its_halves(result, tasks)
-  }
-
-  claim if succeeds { rules.all_wait_for_their_sources(result, jobs) }
-  claim if succeeds { rules.run_at_their_urgencies(result, jobs) }
 
   workload.check_jobs(machine, tasks, jobs)
 

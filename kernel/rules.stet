@@ -6,6 +6,27 @@ part rules/sizes, rules/sources, rules/waiting
 import ./visit { Span, Visit }
 import ./workload { Job, Machine, Refusal, Task }
 
+// Every rule for a schedule is in one of these two lists. This one has the rules that can be seen
+// in the visits alone, so a `Schedule` keeps them wherever it came from.
+pub spec fn is_well_planned(visits: [Visit]) -> Bool {
+  is_safe(visits)
+    and loads_most_urgent_first(visits)
+    and is_prompt(visits)
+    and settles_its_ties(visits)
+    and counts_loads_before_release(visits)
+}
+
+// This one has the rules that tie the visits to their workload, which a `Schedule` doesn't store.
+pub spec fn is_schedule_of(visits: [Visit], machine: Machine, tasks: [Task], jobs: [Job]) -> Bool {
+  all_fit(machine, tasks, jobs)
+    and runs_each_once(visits, jobs)
+    and all_take_their_time(visits, machine, tasks, jobs)
+    and all_wait_for_their_sources(visits, jobs)
+    and run_at_their_urgencies(visits, jobs)
+    and skips_just_the_code_that_is_there(visits, tasks)
+    and picks_its_halves(visits, tasks)
+}
+
 pub spec fn are_apart(a: Span, b: Span) -> Bool { a.end <= b.start or b.end <= a.start }
 
 // A job is released, then becomes ready, then loads, then computes, then unloads.

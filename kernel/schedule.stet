@@ -13,11 +13,7 @@ pub type Schedule {
 }
   claim @visits.all_distinct(visit => visit.job)
     and every visit in @visits { visit.job < @visits.size }
-  claim rules.is_safe(@visits)
-  claim rules.loads_most_urgent_first(@visits)
-  claim rules.is_prompt(@visits)
-  claim rules.settles_its_ties(@visits)
-  claim rules.counts_loads_before_release(@visits)
+  claim rules.is_well_planned(@visits)
   claim @positions.size == @visits.size
     and every job, position in @positions { @visits.get(position)?.job == job }
 
@@ -25,23 +21,8 @@ pub type Schedule {
 pub fn Schedule.new(machine: Machine, tasks: [Task], jobs: [Job]) -> Schedule fails Refusal {
   claim never panics
   claim terminates
-  claim if succeeds { rules.all_fit(machine, tasks, jobs) }
+  claim if succeeds { rules.is_schedule_of(result.visits, machine, tasks, jobs) }
   claim if fails refusal { rules.justifies(refusal, machine, tasks, jobs) }
-  claim if succeeds { rules.runs_each_once(result.visits, jobs) }
-  claim if succeeds {
-    rules.all_take_their_time(result.visits, machine, tasks, jobs)
-  }
-
-  claim if succeeds { rules.all_wait_for_their_sources(result.visits, jobs) }
-  claim if succeeds { rules.run_at_their_urgencies(result.visits, jobs) }
-  claim if succeeds {
-    rules.skips_just_the_code_that_is_there(result.visits, tasks)
-  }
-
-  claim if succeeds { rules.picks_its_halves(result.visits, tasks) }
-  claim if succeeds {
-    every job in 0..jobs.size { result.visit(job).job == job }
-  }
 
   visits = planner.plan(machine, tasks, jobs)
   var positions = List<Size>.filled(jobs.size, 0)

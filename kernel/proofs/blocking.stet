@@ -3,13 +3,6 @@
 
 part of blocking
 
-spec fn is_planned(visits: [Visit]) -> Bool {
-  rules.is_safe(visits)
-    and rules.is_prompt(visits)
-    and rules.loads_most_urgent_first(visits)
-    and rules.counts_loads_before_release(visits)
-}
-
 // How many loads started before this tick.
 spec fn loads_before(visits: [Visit], tick: Int) -> Int {
   visits.find_where(visit => visit.load.start >= tick) else visits.size
@@ -45,7 +38,7 @@ spec fn ticks_held(visits: [Visit], resident: Int, position: Int, until: Int) ->
 
 // Only the last two jobs that started to load before a job was ready can block its load.
 proof fn who_blocks_a_load(visits: [Visit], position: Int, tick: Int) {
-  require is_planned(visits) and 0 <= position < visits.size
+  require rules.is_well_planned(visits) and 0 <= position < visits.size
 
   spec own = visits[position]
   spec first = loads_before(visits, own.ready) - 2
@@ -66,7 +59,7 @@ proof fn who_blocks_a_load(visits: [Visit], position: Int, tick: Int) {
 }
 
 proof fn count_before_load(visits: [Visit], position: Int, until: Int) {
-  require is_planned(visits) and 0 <= position < visits.size
+  require rules.is_well_planned(visits) and 0 <= position < visits.size
 
   spec own = visits[position]
   spec first = loads_before(visits, own.ready) - 2
@@ -96,7 +89,7 @@ proof fn held_one_more_tick(visits: [Visit], resident: Int, position: Int, tick:
 }
 
 proof fn count_before_compute(visits: [Visit], position: Int, until: Int) {
-  require is_planned(visits) and 0 <= position < visits.size
+  require rules.is_well_planned(visits) and 0 <= position < visits.size
 
   spec own = visits[position]
 
@@ -110,7 +103,7 @@ proof fn count_before_compute(visits: [Visit], position: Int, until: Int) {
 }
 
 proof fn who_blocks_an_unload(visits: [Visit], position: Int, tick: Int) {
-  require is_planned(visits) and 0 <= position < visits.size
+  require rules.is_well_planned(visits) and 0 <= position < visits.size
   require visits[position].compute.end <= tick < visits[position].unload.start
 
   claim Int(rules.copy_is_blocked(visits, visits[position].urgency, tick))
@@ -125,7 +118,7 @@ proof fn who_blocks_an_unload(visits: [Visit], position: Int, tick: Int) {
 }
 
 proof fn count_before_unload(visits: [Visit], position: Int, until: Int) {
-  require is_planned(visits) and 0 <= position < visits.size
+  require rules.is_well_planned(visits) and 0 <= position < visits.size
 
   spec own = visits[position]
   spec from = own.compute.end

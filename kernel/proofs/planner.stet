@@ -264,7 +264,7 @@ proof fn what_rightness_comes_to(
   urgencies: [Int],
 ) {
   require are_right_for(visits, machine, tasks, jobs, urgencies) and visits.size == jobs.size
-  require rules.are_urgencies_of(urgencies, jobs)
+  require rules.are_urgencies_of(urgencies, jobs) and urgencies.size <= Size.max_items()
 
   claim rules.runs_each_once(visits, jobs) and rules.run_at_their_urgencies(visits, jobs)
   claim rules.all_take_their_time(visits, machine, tasks, jobs)

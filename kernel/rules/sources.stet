@@ -52,17 +52,11 @@ pub spec fn are_urgencies_of(urgencies: [Int], jobs: [Job]) -> Bool {
     }
 }
 
-// Each visit is at least as urgent as its own priority and as each of its readers, and no more
-// urgent than one of those makes it.
+// Whether the visits' urgencies are those, once they're put in the order of the jobs.
 pub spec fn run_at_their_urgencies(visits: [Visit], jobs: [Job]) -> Bool {
-  every visit in visits {
-    visit.urgency <= visit.priority
-      and (every reader in visits {
-        if reads(jobs, reader.job, visit.job) { visit.urgency <= reader.urgency }
-      })
-      and (visit.urgency == visit.priority or any reader in visits {
-        reads(jobs, reader.job, visit.job) and visit.urgency == reader.urgency
-      })
+  any urgencies: List<Int> {
+    are_urgencies_of(urgencies, jobs)
+      and every visit in visits { urgencies.get(visit.job) == visit.urgency }
   }
 }
 
