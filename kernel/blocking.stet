@@ -17,8 +17,7 @@ pub data Blocking { before_load: Ticks, before_compute: Ticks, before_unload: Ti
 
 pub fn Blocking.total(self) -> Int { @before_load + @before_compute + @before_unload }
 
-// `visits` are in the order that they ran. If this were pub, each program that imports the package
-// would have to prove its `proved require` again.
+// `visits` are in the order that they ran.
 internal fn suffered_by(visits: [Visit], position: Size) -> Blocking {
   require position < visits.size
   proved require rules.is_well_planned(visits)

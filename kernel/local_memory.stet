@@ -51,8 +51,6 @@ pub fn LocalMemory.new(half_size: Size) -> LocalMemory {
   LocalMemory { halves: [List.filled(half_size, u8(0)), List.filled(half_size, u8(0))] }
 }
 
-// The three phases are internal. If they were pub, each program that imports the package would have
-// to prove their `proved require` lines again.
 internal fn LocalMemory.load(edit self, visit: Visit, task: Task, job: Job, main: MainMemory) {
   proved require every source in job.sources { source < main.job_count() }
   proved require rules.bytes_of(task, main.input_of(job).size) <= @halves[visit.half].size
@@ -130,7 +128,7 @@ internal fn LocalMemory.unload(
   proved require rules.bytes_of(task, input_size) <= @halves[visit.half].size
   proved require visit.job < main.job_count()
   claim main.differs_only_in(old main, visit.job)
-  claim main.result(visit.job) == output_in(@halves[visit.half], task, input_size)
+  claim main.result_of(visit.job) == output_in(@halves[visit.half], task, input_size)
 
   start = task.code.size + input_size
   main.store(visit.job, @halves[visit.half][start..start + task.output_size])

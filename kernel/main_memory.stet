@@ -19,20 +19,23 @@ pub fn MainMemory.new(job_count: Size) -> MainMemory {
 pub spec fn MainMemory.job_count(self) -> Size { @places.size }
 
 // A job's results, which are empty until it has been unloaded.
-pub fn MainMemory.result(self, job: Size) -> [u8] {
-  require job < @places.size
+pub spec fn MainMemory.result_of(self, job: Size) -> [u8] {
+  place = @places.get(job) else return []
+  @bytes[place.start..place.end]
+}
+
+// The same, for code. A `proved require` may only lead to the spec function, as AGENTS.md explains.
+internal fn MainMemory.result(self, job: Size) -> [u8] {
+  proved require job < @job_count()
+  claim result == @result_of(job)
 
   @bytes[@places[job].start..@places[job].end]
 }
 
-// These jobs' results, one after another. It doesn't call `result`, because a `proved require` uses
-// it. If one of those leads to ordinary code of ours, an importer's release only assumes that the
-// code returns, and then won't rule out any panic by this package's claims.
+// These jobs' results, one after another.
 pub spec fn MainMemory.results_of(self, sources: [Size]) -> [u8] {
   last = sources.last() else return []
-  earlier = @results_of(sources[..sources.size - 1])
-  place = @places.get(last) else return earlier
-  earlier + @bytes[place.start..place.end]
+  @results_of(sources[..sources.size - 1]) + @result_of(last)
 }
 
 pub proof fn results_grow(main: MainMemory, sources: [Size], count: Int) {
@@ -48,13 +51,14 @@ pub proof fn results_grow(main: MainMemory, sources: [Size], count: Int) {
 pub spec fn MainMemory.input_of(self, job: Job) -> [u8] { job.input + @results_of(job.sources) }
 
 pub spec fn MainMemory.differs_only_in(self, before: MainMemory, job: Size) -> Bool {
-  @job_count() == before.job_count()
-    and every other in 0..@job_count() { other == job or @result(other) == before.result(other) }
+  @job_count() == before.job_count() and every other in 0..@job_count() {
+    other == job or @result_of(other) == before.result_of(other)
+  }
 }
 
-pub fn MainMemory.store(edit self, job: Size, output: [u8]) {
-  require job < @places.size
-  claim @differs_only_in(old self, job) and @result(job) == output
+internal fn MainMemory.store(edit self, job: Size, output: [u8]) {
+  proved require job < @job_count()
+  claim @differs_only_in(old self, job) and @result_of(job) == output
 
   start = @bytes.size
   @bytes.extend(output)

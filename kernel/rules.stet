@@ -1,4 +1,6 @@
 // The rules that a schedule is proved to keep. Nothing here is compiled.
+//
+// Many `proved require` lines use these, so they mustn't call ordinary code. AGENTS.md says why.
 
 part rules/blocked, rules/choices, rules/promptness, rules/refusals
 part rules/sizes, rules/sources, rules/waiting

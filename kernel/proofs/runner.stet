@@ -129,7 +129,7 @@ proof fn next_copy(visits: [Visit], number: Size) {
 proof fn laying_out(main: MainMemory, sources: [Size], tasks: [Task], jobs: [Job]) {
   require every source in sources {
     source < main.job_count()
-      and main.result(source).size == rules.output_size_of(tasks, jobs, source)
+      and main.result_of(source).size == rules.output_size_of(tasks, jobs, source)
   }
 
   decreases sources.size
@@ -138,7 +138,7 @@ proof fn laying_out(main: MainMemory, sources: [Size], tasks: [Task], jobs: [Job
   claim every n, source in sources {
     appears_at(
       main.results_of(sources),
-      main.result(source),
+      main.result_of(source),
       rules.results_size(tasks, jobs, sources[..n]),
     )
   }
@@ -167,7 +167,7 @@ proof fn gathering(plan: Plan, main: MainMemory, unloaded: Int, written: [[u8]],
 
   laying_out(main, job.sources, plan.tasks, plan.jobs)
   prove every n, source in job.sources {
-    is_nth_result(main.result(source), n, main.input_of(job), job, plan.tasks, plan.jobs)
+    is_nth_result(main.result_of(source), n, main.input_of(job), job, plan.tasks, plan.jobs)
   }
 }
 
@@ -239,7 +239,7 @@ proof fn unloading(plan: Plan, local: LocalMemory, unloaded: Int, written: [[u8]
 // What each unloaded job wrote is in main memory.
 spec fn has_results(main: MainMemory, visits: [Visit], unloaded: Int, written: [[u8]]) -> Bool {
   unloaded <= written.size <= visits.size and every i in 0..unloaded {
-    visits[i].job < main.job_count() and main.result(visits[i].job) == written[i]
+    visits[i].job < main.job_count() and main.result_of(visits[i].job) == written[i]
   }
 }
 
