@@ -5,13 +5,16 @@ import ./rules
 import ./urgency
 import ./workload { Job, Ticks }
 
-// The job that should be loaded next, and the earliest tick at which that can start.
+// The job that should be loaded next, and the earliest tick at which that can start. The
+// count is its Arrival's, on its way to the Visit.
 pub data Offer { job: Size, urgency: Int, at: Ticks, loads_before_release: Size }
 
 // `arrival` is a position in `arrivals`, so it also breaks ties between equal urgencies.
 type Waiting { urgency: Int, arrival: Size }
 
-// The count is filled in when the job is released.
+// `loads_before_release` is filled in when the job is released, since it costs nothing to count
+// then. It's passed on in the job's Offer and Visit, to spare `blocking.loads_before_ready` a
+// search.
 type Arrival { job: Size, loads_before_release: Size = 0 }
 
 pub type ReadyQueue {

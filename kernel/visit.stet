@@ -16,8 +16,10 @@ pub data Visit {
   priority: Int,
   urgency: Int,  // The most urgent priority of this job and all that depend on it.
   release: Ticks,
-  loads_before_release: Size,  // How many visits had begun before that tick.
-  ready: Ticks,                // The later of the release and the end of its sources' last unload.
+
+  // How many visits had begun before that tick. It spares `blocking.loads_before_ready` a search.
+  loads_before_release: Size,
+  ready: Ticks,  // The later of the release and the end of its sources' last unload.
   half: Half,
   skipped_code: Bool,  // The half already held the code, so only the input was loaded.
   load: Span,
