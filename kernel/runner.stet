@@ -6,12 +6,20 @@ import ./local_memory { LocalMemory, Work, call_program, has_job, is_fresh_start
 import ./main_memory { MainMemory }
 import ./rules
 import ./schedule { Schedule }
-import ./timeline
+import ./timeline { Phase }
 import ./visit { Visit }
 import ./workload { Job, Machine, Refusal, Task }
 
 pub type Report { pub readonly schedule: Schedule, main: MainMemory }
   claim @main.job_count() == @schedule.visits.size
+
+// The bytes that reached main memory for the job at this position in the list of jobs.
+pub fn Report.result(self, job: Size) -> [u8] {
+  require job < @schedule.visits.size
+  claim never panics
+
+  @main.result(job)
+}
 
 // Whether the program has been called once for each job.
 pub spec fn ran_each_once(jobs: [Job]) -> Bool {
@@ -82,9 +90,51 @@ pub fn run<E>(
   claim if succeeds { has_whole_results(result, tasks, jobs) }
 
   schedule = Schedule.new(machine, tasks, jobs)
-  visits = schedule.visits[..]
+  var runner = Runner.new(schedule.visits, tasks, jobs)
+  while runner.unloaded < jobs.size {
+    invariant runner.is_running(schedule.visits, tasks, jobs) and runner.has_the_right_bytes()
+    invariant matches_the_calls(schedule.visits, runner.outputs)
+    decreases 3 * jobs.size - runner.loaded - runner.computed - runner.unloaded
 
-  // The bytes of a half that no job reaches aren't worth allocating.
+    match runner.next_phase() {
+      :load => runner.load()
+      :compute => runner.compute(program)
+      :unload => runner.unload()
+    }
+  }
+
+  Report { schedule, main: take runner.main }
+}
+
+// Jobs go through each phase in the order of their visits, so three counts say how far a run is.
+// The methods that the loop calls are `inline`, since a run is slower if they aren't.
+type Runner {
+  visits: [Visit],
+  tasks: [Task],
+  jobs: [Job],
+  local: LocalMemory,
+  main: MainMemory,
+  loaded: Size = 0,
+  computed: Size = 0,
+  unloaded: Size = 0,
+  inputs: ProofOnly<List<List<u8>>> = proof_only([]),   // What each visit loaded, besides its code.
+  outputs: ProofOnly<List<List<u8>>> = proof_only([]),  // What each visit's compute wrote.
+}
+
+fn Runner.new(visits: [Visit], tasks: [Task], jobs: [Job]) -> Runner {
+  proved require can_be_run(visits, tasks, jobs)
+  claim result.is_running(visits, tasks, jobs) and result.has_the_right_bytes()
+  claim result.outputs.is_empty()
+
+  local = LocalMemory.new(largest_footprint(tasks, jobs))
+  Runner { visits, tasks, jobs, local, main: MainMemory.new(jobs.size) }
+}
+
+// The bytes of a half that no job reaches aren't worth allocating.
+fn largest_footprint(tasks: [Task], jobs: [Job]) -> Size {
+  proved require all_fit_in(largest_size, tasks, jobs)
+  claim all_fit_in(result, tasks, jobs)
+
   var largest: Size = 0
   for number, job in jobs {
     invariant every i in 0..number {
@@ -94,74 +144,74 @@ pub fn run<E>(
     largest = max(largest, Size(workload.footprint(tasks, jobs, job)))
   }
 
-  var local = LocalMemory.new(largest), main = MainMemory.new(jobs.size)
-  var computed = 0
-  spec var written: List<List<u8>> = []  // What each job has written, in the order that they ran.
-  spec var inputs: List<List<u8>> = []   // What each was loaded with, besides its code.
-  spec plan = Plan { visits, tasks, jobs, half_size: largest }
-  prove plan.is_valid()
-  for number in 0..2 * visits.size {
-    spec loaded = loads_among(visits, number)
-    spec unloaded = number - loaded
-
-    invariant inputs.size == loaded and plan.is_in(local, unloaded, written, inputs)
-    invariant plan.are_inputs(inputs, written)
-    invariant written.size == computed and records_the_calls(visits, written)
-    invariant main.job_count() == jobs.size
-    invariant has_results(main, visits, unloaded, written)
-
-    proof next_copy(visits, number)
-    (position, phase) = timeline.nth_copy(visits, number)
-    visit = visits[position]
-    starts_at = if phase == :load { visit.load.start } else { visit.unload.start }
-    while visits.get(computed) is some(due) and due.compute.start <= starts_at {
-      invariant plan.is_in(local, unloaded, written, inputs)
-      invariant plan.are_inputs(inputs, written)
-      invariant written.size == computed and records_the_calls(visits, written)
-      invariant has_results(main, visits, unloaded, written)
-
-      proof computing(plan, local, unloaded, written, inputs)
-      proof what_a_job_sees(plan, written, inputs)
-      input_size = Size(workload.input_size(tasks, jobs, jobs[due.job]))
-      local.compute(due, tasks[due.task], input_size, program)
-      spec written = written + [output_in(local.halves[due.half], tasks[due.task], input_size)]
-
-      // That call has joined the record, and the earlier ones are still in it.
-      prove any call_program(work, output) returned _ {
-        work.job == due.job and output == written[computed]
-      }
-
-      prove every i in 0..computed {
-        any call_program(work, output) returned _ {
-          work.job == visits[i].job and output == written[i]
-        }
-      }
-
-      computed += 1
-    }
-
-    if phase == :load {
-      // Jobs run out of the list's order, so the computer can't guess which it will read next.
-      if visits.get(position + 8) is some(soon) { jobs.prefetch(soon.job) }
-      spec input = main.input_of(jobs[visit.job])
-      proof gathering(plan, main, unloaded, written, inputs)
-      proof loading(plan, local, unloaded, written, inputs, input)
-      local.load(visit, tasks[visit.task], jobs[visit.job], main)
-      spec inputs = inputs + [input]
-    } else {
-      proof unloading(plan, local, unloaded, written, inputs)
-      input_size = Size(workload.input_size(tasks, jobs, jobs[visit.job]))
-      local.unload(visit, tasks[visit.task], input_size, edit main)
-    }
-  }
-
-  Report { schedule, main }
+  largest
 }
 
-// The bytes that reached main memory for the job at this position in the list of jobs.
-pub fn Report.result(self, job: Size) -> [u8] {
-  require job < @schedule.visits.size
-  claim never panics
+// Which of the next load, the next compute and the next unload starts first.
+inline fn Runner.next_phase(self) -> Phase {
+  proved require @has_the_right_bytes() and @unloaded < @visits.size
+  claim match result {
+    :load => @can_load()
+    :compute => @computed < @loaded
+    :unload => @unloaded < @computed
+  }
 
-  @main.result(job)
+  load_at = @visits.get(@loaded)?.load.start else Int.max_value()
+  compute_at = @visits.get(@computed)?.compute.start else Int.max_value()
+  unload_at = @visits[@unloaded].unload.start
+  if compute_at <= min(load_at, unload_at) { return :compute }
+  if load_at < unload_at { :load } else { :unload }
+}
+
+inline fn Runner.load(edit self) {
+  proved require @has_the_right_bytes() and @can_load()
+  claim @has_the_right_bytes() and @loaded == old @loaded + 1
+
+  // Jobs run out of the list's order, so the computer can't guess which it will read next.
+  if @visits.get(@loaded + 8) is some(soon) { @jobs.prefetch(soon.job) }
+
+  visit = @visits[@loaded]
+  spec input = @main.input_of(@jobs[visit.job])
+  proof sources_are_in_main_memory(self)
+  @local.load(visit, @tasks[visit.task], @jobs[visit.job], @main)
+  @inputs = proof_only(@inputs + [input])
+  @loaded += 1
+}
+
+inline fn Runner.compute<E>(edit self, program: fn(Work, edit [u8]) fails E) fails E {
+  proved require @has_the_right_bytes() and @computed < @loaded
+
+  spec before = old self
+  spec due = before.visits[before.computed]
+
+  claim before call_program(work, output) {
+    work.job == due.job
+      and is_fresh_start(work, output, before.tasks, before.jobs)
+      and before.is_input_of(work.input, before.jobs[due.job])
+  }
+
+  claim if succeeds { @has_the_right_bytes() and @computed == before.computed + 1 }
+  claim if succeeds { @outputs == before.outputs + [@outputs[before.computed]] }
+  claim if succeeds { called_once_for(due.job, @outputs[before.computed]) }
+
+  visit = @visits[@computed]
+  @local.compute(visit, @tasks[visit.task], @input_size(visit), program)
+  @outputs = proof_only(@outputs + [@output_of(visit)])
+  @computed += 1
+}
+
+inline fn Runner.unload(edit self) {
+  proved require @has_the_right_bytes() and @unloaded < @computed
+  claim @has_the_right_bytes() and @unloaded == old @unloaded + 1
+
+  visit = @visits[@unloaded]
+  @local.unload(visit, @tasks[visit.task], @input_size(visit), edit @main)
+  @unloaded += 1
+}
+
+inline fn Runner.input_size(self, visit: Visit) -> Size {
+  proved require can_be_run(@visits, @tasks, @jobs) and visit.job < @jobs.size
+  claim result == @input_size_of(visit)
+
+  Size(workload.input_size(@tasks, @jobs, @jobs[visit.job]))
 }
