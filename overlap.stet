@@ -4,7 +4,7 @@
 pub module
 
 import ./kernel/blocking
-import ./kernel/local_memory
+import ./kernel/local_memory { call_program }
 import ./kernel/rules
 import ./kernel/runner
 import ./kernel/schedule
@@ -46,32 +46,21 @@ pub fn run<E>(
   jobs: [Job],
   program: fn(Work, edit [u8]) fails E,
 ) -> Report fails Refusal | E {
-  claim if fails Refusal(refusal) {
-    rules.justifies(refusal, machine, tasks, jobs) and local_memory.call_program never called
-  }
-
+  // Callers look here for what they can rely on, so these repeat the claims of `Schedule.new` and
+  // `runner.run`. The rules themselves are listed once, in the spec functions that they name.
   claim if succeeds {
     rules.is_schedule_of(result.schedule.visits, machine, tasks, jobs)
   }
 
+  claim before call_program(work, output) { runner.starts_right(work, output, tasks, jobs) }
+  claim if succeeds { runner.has_every_result(result, tasks, jobs) }
   claim if succeeds {
     Schedule.new(machine, tasks, jobs) returns planned and planned.visits == result.schedule.visits
   }
 
-  // The program gets each job's own bytes, and each result is what it wrote for that job.
-  claim before local_memory.call_program(work, output) {
-    local_memory.is_fresh_start(work, output, tasks, jobs)
+  claim if fails Refusal(refusal) {
+    rules.justifies(refusal, machine, tasks, jobs) and call_program never called
   }
-
-  claim before local_memory.call_program(work, _) {
-    runner.has_its_sources_results(work, tasks, jobs)
-  }
-
-  claim if succeeds {
-    runner.ran_each_once(jobs) and runner.has_what_was_written(result)
-  }
-
-  claim if succeeds { runner.has_whole_results(result, tasks, jobs) }
 
   runner.run(machine, tasks, jobs, program)
 }

@@ -1,6 +1,6 @@
 // Laws about what a caller gets back. This file is only here for its proofs.
 
-import ./kernel/local_memory { Work, call_program, is_fresh_start }
+import ./kernel/local_memory { Work, call_program }
 import ./kernel/rules { are_apart, covers }
 import ./kernel/runner { Report }
 import ./kernel/schedule { Schedule }
@@ -304,25 +304,16 @@ pub fn run_any_program(machine: Machine, tasks: [Task], jobs: [Job]) -> Report
   claim never panics
   claim terminates
 
-  // The program is only ever given one job's own code and input, whole, and zeros for its output.
-  claim before Processor.compute(work, output) { is_fresh_start(work, output, tasks, jobs) }
-
-  // The rest of that input is just what the program wrote for each of the job's sources.
-  claim before Processor.compute(work, _) { runner.has_its_sources_results(work, tasks, jobs) }
-
-  // It's called once for each job, and that job's result is what it wrote.
+  // The claims of `overlap.run` are about `call_program`, and only for the closures that it's
+  // given. So they're made again here, of any program's own calls.
+  claim before Processor.compute(work, output) { runner.starts_right(work, output, tasks, jobs) }
   claim if succeeds { Processor.compute.calls.size == call_program.calls.size }
+  claim if succeeds { runner.has_every_result(result, tasks, jobs) }
   claim if succeeds {
-    runner.ran_each_once(jobs) and runner.has_what_was_written(result)
+    Schedule.new(machine, tasks, jobs) returns planned and planned.visits == result.schedule.visits
   }
 
-  // The schedule is the one that `Schedule.new` gives.
-  claim if succeeds {
-    Schedule.new(machine, tasks, jobs) returns schedule
-      and schedule.visits == result.schedule.visits
-  }
-
-  // The program is called in that schedule's order, and never again once it has failed.
+  // The program is called in the schedule's order, and never again once it has failed.
   claim before Processor.compute(work, _) {
     Schedule.new(machine, tasks, jobs) returns schedule
       and schedule.visits.get(Processor.compute.calls.size)?.job == work.job

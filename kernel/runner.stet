@@ -21,15 +21,25 @@ pub fn Report.result(self, job: Size) -> [u8] {
   @main.result(job)
 }
 
+// The rules on what the program is given: one job's own bytes, and then its sources' results.
+pub spec fn starts_right(work: Work, output: [u8], tasks: [Task], jobs: [Job]) -> Bool {
+  is_fresh_start(work, output, tasks, jobs) and has_its_sources_results(work, tasks, jobs)
+}
+
+// The rules on what a run returns: each job ran once, and its result is all that it wrote.
+pub spec fn has_every_result(report: Report, tasks: [Task], jobs: [Job]) -> Bool {
+  ran_each_once(jobs) and has_what_was_written(report) and has_whole_results(report, tasks, jobs)
+}
+
 // Whether the program has been called once for each job.
-pub spec fn ran_each_once(jobs: [Job]) -> Bool {
+spec fn ran_each_once(jobs: [Job]) -> Bool {
   call_program.calls.size == jobs.size and every job in 0..jobs.size {
     any call_program(work) returned _ { work.job == job }
   }
 }
 
 // Whether each job's result is just what the program left in that job's output.
-pub spec fn has_what_was_written(report: Report) -> Bool {
+spec fn has_what_was_written(report: Report) -> Bool {
   every call_program(work, output) returned _ {
     work.job < report.main.job_count() and report.result(work.job) == output
   }
@@ -37,7 +47,7 @@ pub spec fn has_what_was_written(report: Report) -> Bool {
 
 // Whether each job's result has as many bytes as its task's output. A strict caller needs that to
 // index one.
-pub spec fn has_whole_results(report: Report, tasks: [Task], jobs: [Job]) -> Bool {
+spec fn has_whole_results(report: Report, tasks: [Task], jobs: [Job]) -> Bool {
   report.schedule.visits.size == jobs.size and every job in 0..jobs.size {
     report.result(job).size == rules.output_size_of(tasks, jobs, job)
   }
@@ -59,7 +69,7 @@ spec fn is_nth_result(
 }
 
 // Whether the program has already run each of a job's sources, and the job is given what it wrote.
-pub spec fn has_its_sources_results(work: Work, tasks: [Task], jobs: [Job]) -> Bool {
+spec fn has_its_sources_results(work: Work, tasks: [Task], jobs: [Job]) -> Bool {
   jobs.get(work.job) is some(job) and every n, source in job.sources {
     any call_program(earlier, output) returned _ {
       earlier.job == source and is_nth_result(output, n, work.input, job, tasks, jobs)
@@ -75,19 +85,17 @@ pub fn run<E>(
   jobs: [Job],
   program: fn(Work, edit [u8]) fails E,
 ) -> Report fails Refusal | E {
-  claim if fails Refusal(refusal) {
-    rules.justifies(refusal, machine, tasks, jobs) and call_program never called
-  }
+  claim before call_program(work, output) { starts_right(work, output, tasks, jobs) }
+  claim if succeeds { has_every_result(result, tasks, jobs) }
 
+  // This can't move into a spec function, where the call wouldn't be known to return.
   claim if succeeds {
     Schedule.new(machine, tasks, jobs) returns planned and planned.visits == result.schedule.visits
   }
 
-  claim before call_program(work, output) { is_fresh_start(work, output, tasks, jobs) }
-  claim before call_program(work, _) { has_its_sources_results(work, tasks, jobs) }
-  claim if succeeds { ran_each_once(jobs) }
-  claim if succeeds { has_what_was_written(result) }
-  claim if succeeds { has_whole_results(result, tasks, jobs) }
+  claim if fails Refusal(refusal) {
+    rules.justifies(refusal, machine, tasks, jobs) and call_program never called
+  }
 
   schedule = Schedule.new(machine, tasks, jobs)
   var runner = Runner.new(schedule.visits, tasks, jobs)
