@@ -64,7 +64,7 @@ pub fn plan(machine: Machine, tasks: [Task], jobs: [Job]) -> List<Visit> fails R
   while planner.visits.size < jobs.size {
     // The rules hold for the visits so far.
     invariant planner.is_valid(tasks, ids)
-    invariant are_right_for(planner.visits, machine, tasks, jobs, urgencies)
+    invariant match_their_jobs(planner.visits, machine, tasks, jobs, urgencies)
 
     // No load has passed over a job that's still queued, or a more urgent job's unload.
     invariant are_fair(planner.visits, jobs, urgencies)
@@ -80,7 +80,7 @@ pub fn plan(machine: Machine, tasks: [Task], jobs: [Job]) -> List<Visit> fails R
     invariant queue.accepted == planner.visits.map(visit => visit.job)
 
     // It knows of every unload but the last.
-    invariant records(queue.held.unloaded_at, planner.visits, planner.visits.size - 1)
+    invariant has_unload_ends(queue.held.unloaded_at, planner.visits, planner.visits.size - 1)
 
     // The queue counts loads by when it gave them out, which is when they started.
     invariant queue.accepted_at == planner.visits.map(visit => visit.load.start)
@@ -111,12 +111,12 @@ pub fn plan(machine: Machine, tasks: [Task], jobs: [Job]) -> List<Visit> fails R
     // A workload that has time for all its jobs has time for these.
     prove if rules.has_time_for(machine, tasks, jobs) { limit <= Int.max_value() }
     planner.place(machine, tasks, ids, job, input_size, offer, ready)
-    proof still_right(
+    proof still_match_their_jobs(
       before, planner.visits, machine, tasks, jobs, urgencies, queue.held.unloaded_at,
     )
     proof still_fair(before, planner.visits, offer, jobs, urgencies)
     proof still_yields_to_unloads(before, planner.visits, offer, jobs)
-    proof still_recorded(before, planner.visits, queue.held.unloaded_at)
+    proof still_has_unload_ends(before, planner.visits, queue.held.unloaded_at)
 
     // If that load went ahead of an unload, the unload's time is now settled too.
     if planner.visits.get(planner.visits.size - 2) is some(previous)
@@ -125,8 +125,8 @@ pub fn plan(machine: Machine, tasks: [Task], jobs: [Job]) -> List<Visit> fails R
     }
   }
 
-  proof what_rightness_comes_to(planner.visits, machine, tasks, jobs, urgencies)
-  proof what_fairness_comes_to(planner.visits, jobs, urgencies)
+  proof a_visit_each_matches_the_workload(planner.visits, machine, tasks, jobs, urgencies)
+  proof fair_loads_are_in_order(planner.visits, jobs, urgencies)
   take planner.visits
 }
 
@@ -135,12 +135,12 @@ fn Planner.choose(self, edit queue: ReadyQueue) -> Offer {
   proved require @is_safe() and @engine_free == rules.room_at(@visits, @visits.size)
   proved require @visits.size < queue.jobs.size and rules.are_of(@visits, queue.jobs)
   proved require queue.accepted == @visits.map(visit => visit.job) and queue.now <= @engine_free
-  proved require records(queue.held.unloaded_at, @visits, @visits.size - 1)
+  proved require has_unload_ends(queue.held.unloaded_at, @visits, @visits.size - 1)
 
   claim never panics
   claim queue.has_the_jobs_of(old queue) and queue.is_offering(result)
   claim queue.accepted == old queue.accepted and queue.accepted_at == old queue.accepted_at
-  claim records(queue.held.unloaded_at, @visits, settled_by(@visits, result.at))
+  claim has_unload_ends(queue.held.unloaded_at, @visits, settled_by(@visits, result.at))
   claim is_fair_offer(@visits, queue.jobs, queue.urgencies, result)
   claim @engine_free <= result.at <= max(@end(), queue.jobs[result.job].release)
   claim if @visits.last() is some(last) {
@@ -213,7 +213,7 @@ fn Planner.place(
     rules.picks_its_halves(@visits, tasks)
   }
 
-  claim if succeeds { extends(old @visits, @visits) }
+  claim if succeeds { adds_one_visit(old @visits, @visits) }
 
   claim if succeeds and @visits.last() is some(added) {
     (added.job, added.load.start) == (offer.job, offer.at)

@@ -72,7 +72,7 @@ spec fn is_fair_offer(visits: [Visit], jobs: [Job], urgencies: [Int], offer: Off
 }
 
 // Whether `unloaded_at` has the ends of just the first `count` visits' unloads.
-spec fn records(unloaded_at: [Ticks?], visits: [Visit], count: Int) -> Bool {
+spec fn has_unload_ends(unloaded_at: [Ticks?], visits: [Visit], count: Int) -> Bool {
   count <= visits.size
     and (every i in 0..count {
       visits[i].job < unloaded_at.size and unloaded_at[visits[i].job] == visits[i].unload.end
@@ -89,7 +89,7 @@ spec fn settled_by(visits: [Visit], tick: Int) -> Int {
 
 // Whether `after` has one more visit. Of the earlier visits, only the last one's unload can change,
 // and only by being pushed back behind the new load.
-spec fn extends(before: [Visit], after: [Visit]) -> Bool {
+spec fn adds_one_visit(before: [Visit], after: [Visit]) -> Bool {
   after.size == before.size + 1
     and (every i in 0..before.size - 1 { after[i] == before[i] })
     and if before.last() is some(last) {
@@ -135,7 +135,7 @@ proof fn some_job_is_clear(visits: [Visit], jobs: [Job]) {
 // then.
 proof fn can_offer_each_rival(visits: [Visit], queue: ReadyQueue, tick: Int) {
   require queue.accepted == visits.map(visit => visit.job)
-  require records(queue.held.unloaded_at, visits, settled_by(visits, tick))
+  require has_unload_ends(queue.held.unloaded_at, visits, settled_by(visits, tick))
 
   claim every rival: Rival {
     if is_queued(visits, queue.jobs, queue.urgencies, rival) and rival.ready <= tick {
@@ -145,8 +145,8 @@ proof fn can_offer_each_rival(visits: [Visit], queue: ReadyQueue, tick: Int) {
 }
 
 // Whether `after` adds a visit for this offer, and both keep the rules for sharing the machine.
-spec fn takes_up(before: [Visit], after: [Visit], offer: Offer, jobs: [Job]) -> Bool {
-  extends(before, after)
+spec fn adds_the_offer(before: [Visit], after: [Visit], offer: Offer, jobs: [Job]) -> Bool {
+  adds_one_visit(before, after)
     and rules.is_safe(before)
     and rules.is_safe(after)
     and offer.job < jobs.size
@@ -163,7 +163,7 @@ proof fn fair_to_one_rival(
   urgencies: [Int],
   rival: Rival,
 ) {
-  require takes_up(before, after, offer, jobs)
+  require adds_the_offer(before, after, offer, jobs)
   require are_fair(before, jobs, urgencies) and is_fair_offer(before, jobs, urgencies, offer)
   require rival.ready > offer.at or is_queued(before, jobs, urgencies, rival)
 
@@ -171,7 +171,7 @@ proof fn fair_to_one_rival(
 }
 
 proof fn still_fair(before: [Visit], after: [Visit], offer: Offer, jobs: [Job], urgencies: [Int]) {
-  require takes_up(before, after, offer, jobs)
+  require adds_the_offer(before, after, offer, jobs)
   require are_fair(before, jobs, urgencies) and is_fair_offer(before, jobs, urgencies, offer)
   require is_queued(before, jobs, urgencies, rival_of(after[before.size]))
 
@@ -190,7 +190,8 @@ proof fn still_fair(before: [Visit], after: [Visit], offer: Offer, jobs: [Job], 
   }
 }
 
-proof fn what_fairness_comes_to(visits: [Visit], jobs: [Job], urgencies: [Int]) {
+// Loads that were each fair keep the rules on which job loads next, and when.
+proof fn fair_loads_are_in_order(visits: [Visit], jobs: [Job], urgencies: [Int]) {
   require are_fair(visits, jobs, urgencies) and visits.all_distinct(visit => visit.job)
 
   claim rules.loads_most_urgent_first(visits) and rules.all_load_promptly(visits)
@@ -198,7 +199,7 @@ proof fn what_fairness_comes_to(visits: [Visit], jobs: [Job], urgencies: [Int]) 
 }
 
 // Each visit is for its own job, with the right times, urgency and tick of becoming ready.
-spec fn are_right_for(
+spec fn match_their_jobs(
   visits: [Visit],
   machine: Machine,
   tasks: [Task],
@@ -215,7 +216,7 @@ spec fn are_right_for(
     and every visit in visits { urgencies.get(visit.job) == visit.urgency }
 }
 
-proof fn still_right(
+proof fn still_match_their_jobs(
   before: [Visit],
   after: [Visit],
   machine: Machine,
@@ -224,7 +225,8 @@ proof fn still_right(
   urgencies: [Int],
   unloaded_at: [Ticks?],
 ) {
-  require extends(before, after) and are_right_for(before, machine, tasks, jobs, urgencies)
+  require adds_one_visit(before, after)
+    and match_their_jobs(before, machine, tasks, jobs, urgencies)
 
   spec added = after[before.size]
 
@@ -240,10 +242,10 @@ proof fn still_right(
     tasks[job.task],
     rules.input_size_of(tasks, jobs, job),
   )
-  require records(unloaded_at, before, settled_by(before, added.load.start))
+  require has_unload_ends(unloaded_at, before, settled_by(before, added.load.start))
   require held_jobs.is_ready_at(added.ready, job, unloaded_at)
 
-  claim are_right_for(after, machine, tasks, jobs, urgencies)
+  claim match_their_jobs(after, machine, tasks, jobs, urgencies)
   claim is_queued(before, jobs, urgencies, rival_of(added))
 
   prove rules.all_take_their_time(after, machine, tasks, jobs)
@@ -256,14 +258,15 @@ proof fn still_right(
   prove rules.is_ready_after(after, before.size, job.sources)
 }
 
-proof fn what_rightness_comes_to(
+// As many visits as jobs, with no two for one job, leave no job out.
+proof fn a_visit_each_matches_the_workload(
   visits: [Visit],
   machine: Machine,
   tasks: [Task],
   jobs: [Job],
   urgencies: [Int],
 ) {
-  require are_right_for(visits, machine, tasks, jobs, urgencies) and visits.size == jobs.size
+  require match_their_jobs(visits, machine, tasks, jobs, urgencies) and visits.size == jobs.size
   require rules.are_urgencies_of(urgencies, jobs) and urgencies.size <= Size.max_items()
 
   claim rules.runs_each_once(visits, jobs) and rules.run_at_their_urgencies(visits, jobs)
@@ -277,23 +280,28 @@ proof fn what_rightness_comes_to(
 }
 
 // The queue has to be told of an unload just if the new load went ahead of it.
-proof fn still_recorded(before: [Visit], after: [Visit], unloaded_at: [Ticks?]) {
-  require extends(before, after) and after.all_distinct(visit => visit.job)
+proof fn still_has_unload_ends(before: [Visit], after: [Visit], unloaded_at: [Ticks?]) {
+  require adds_one_visit(before, after) and after.all_distinct(visit => visit.job)
   require rules.is_safe(before) and every visit in after { visit.job < unloaded_at.size }
 
   spec at = after[before.size].load.start
 
-  require records(unloaded_at, before, settled_by(before, at))
+  require has_unload_ends(unloaded_at, before, settled_by(before, at))
 
   claim if after.get(after.size - 2) is some(previous) and at < previous.unload.start {
-    records(unloaded_at.with_item_at(previous.job, previous.unload.end), after, after.size - 1)
+    has_unload_ends(
+      unloaded_at.with_item_at(previous.job, previous.unload.end),
+      after,
+      after.size - 1,
+    )
   } else {
-    records(unloaded_at, after, after.size - 1)
+    has_unload_ends(unloaded_at, after, after.size - 1)
   }
 }
 
 proof fn still_yields_to_unloads(before: [Visit], after: [Visit], offer: Offer, jobs: [Job]) {
-  require takes_up(before, after, offer, jobs) and rules.loads_pass_no_more_urgent_unload(before)
+  require adds_the_offer(before, after, offer, jobs)
+    and rules.loads_pass_no_more_urgent_unload(before)
   require rules.all_compute_and_unload_promptly(before)
   require if before.last() is some(last) {
     last.unload.end <= offer.at or not unloads_first(last, offer)
