@@ -1,10 +1,10 @@
 // Decides when each job loads, computes and unloads, and in which half.
 //
-// Jobs compute and unload in the order that they load, so the planner needs no clock or event
-// loop. It places one whole job at a time, with its unload as early as possible. The only thing
-// that a later job can change is to push that unload back, by getting to the copy engine first.
-// So a job's readers are only let into the queue once the next job has been chosen, or can't be
-// chosen in time to do that.
+// Jobs compute and unload in the order that they load, so the planner needs no clock. It places one
+// whole job at a time, with its unload as early as possible. The only thing that a later job can
+// change is to push that unload back, by getting to the copy engine first. So an unload is only
+// settled, and its readers let into the queue, once the next job has been placed, or can't be
+// loaded in time to do that.
 
 part proofs/planner
 
@@ -16,36 +16,17 @@ import ./rules
 import ./visit { Half, Span, Visit }
 import ./workload { Job, Machine, Positive, Refusal, Task, Ticks }
 
+// `load` and `place` are `inline`, since planning is slower if they aren't.
 type Planner {
+  machine: Machine,
+  tasks: [Task],
+  jobs: [Job],
+  code_ids: List<Size>,  // One for each task.
   visits: List<Visit> = [],
-  engine_free: Ticks = 0,  // When every copy has ended, apart from the last job's unload.
+  settled: Size = 0,                   // How many of those have an unload that can no longer move.
+  engine_free: Ticks = 0,              // When every copy has ended, apart from the last unload.
   code_in: [Size?; 2] = [none, none],  // The id of the code that each half holds.
 }
-
-spec fn Planner.is_safe(self) -> Bool {
-  rules.is_safe(@visits)
-    and (every i in 0..@visits.size - 1 { @visits[i].unload.end <= @engine_free })
-    and if @visits.last() is some(last) { last.load.end <= @engine_free <= last.unload.start }
-}
-
-spec fn Planner.tracks_its_code(self, tasks: [Task], ids: [Size]) -> Bool {
-  rules.skips_just_the_code_that_is_there(@visits, tasks) and every half in 0..2 {
-    every task, id in ids {
-      (@code_in[half] == id) == rules.left_code(@visits, tasks, half, task)
-    }
-  }
-}
-
-spec fn Planner.is_prompt(self) -> Bool {
-  rules.all_compute_and_unload_promptly(@visits)
-    and @engine_free == rules.room_at(@visits, @visits.size)
-}
-
-spec fn Planner.is_valid(self, tasks: [Task], ids: [Size]) -> Bool {
-  @is_safe() and @tracks_its_code(tasks, ids) and @is_prompt()
-}
-
-spec fn Planner.end(self) -> Int { @visits.last()?.unload.end else 0 }
 
 // Returns a visit for each job, in the order that they run.
 pub fn plan(machine: Machine, tasks: [Task], jobs: [Job]) -> List<Visit> fails Refusal {
@@ -57,118 +38,47 @@ pub fn plan(machine: Machine, tasks: [Task], jobs: [Job]) -> List<Visit> fails R
 
   workload.check_jobs(machine, tasks, jobs)
 
-  ids = code_ids.of_each(tasks)
-  var planner = Planner {}, queue = ReadyQueue.new(jobs)
+  var planner = Planner { machine, tasks, jobs, code_ids: code_ids.of_each(tasks) }
+  var queue = ReadyQueue.new(jobs)
   planner.visits.reserve(jobs.size)
-  spec urgencies = queue.urgencies
   while planner.visits.size < jobs.size {
-    // The rules hold for the visits so far.
-    invariant planner.is_valid(tasks, ids)
-    invariant match_their_jobs(planner.visits, machine, tasks, jobs, urgencies)
+    invariant planner.is_planning(machine, tasks, jobs) and planner.keeps_the_rules(queue)
+    invariant queue.now <= planner.earliest_load()
+    decreases 2 * jobs.size - planner.visits.size - planner.settled
 
-    // No load has passed over a job that's still queued, or a more urgent job's unload.
-    invariant are_fair(planner.visits, jobs, urgencies)
-      and rules.loads_pass_no_more_urgent_unload(planner.visits)
-
-    // A job has only followed another into its half to use the code that it left.
-    invariant rules.picks_its_halves(planner.visits, tasks)
-
-    // The queue's jobs and urgencies never change.
-    invariant identical(queue.jobs, jobs) and queue.urgencies == urgencies
-
-    // It knows of every load.
-    invariant queue.accepted == planner.visits.map(visit => visit.job)
-
-    // It knows of every unload but the last.
-    invariant has_unload_ends(queue.held.unloaded_at, planner.visits, planner.visits.size - 1)
-
-    // The queue counts loads by when it gave them out, which is when they started.
-    invariant queue.accepted_at == planner.visits.map(visit => visit.load.start)
-    invariant rules.counts_loads_before_release(planner.visits)
-
-    // The jobs so far end no later than they would one at a time.
-    invariant queue.now <= planner.engine_free
-    invariant planner.end() <= horizon.of(queue.accepted, machine, tasks, jobs)
-
-    spec left = jobs.size - queue.accepted.size
-
-    decreases left
-
-    spec before = planner.visits
-    offer = planner.choose(edit queue)
-    ready = queue.held.ready_at(offer.job) else panic("a job that's held isn't offered")
-
-    // So if this job runs out of ticks, the workload was too long.
-    prove offer.at <= horizon.of(queue.accepted, machine, tasks, jobs)
-    proof horizon.one_more(queue.accepted, offer.job, machine, tasks, jobs)
-    queue.accept()
-    job = jobs[offer.job]
-    input_size = Size(workload.input_size(tasks, jobs, job))
-    spec limit = horizon.of(queue.accepted, machine, tasks, jobs)
-    prove max(planner.end(), offer.at) + rules.ticks_of(machine, tasks[job.task], input_size)
-      <= limit
-
-    // A workload that has time for all its jobs has time for these.
-    prove if rules.has_time_for(machine, tasks, jobs) { limit <= Int.max_value() }
-    planner.place(machine, tasks, ids, job, input_size, offer, ready)
-    proof still_match_their_jobs(
-      before, planner.visits, machine, tasks, jobs, urgencies, queue.held.unloaded_at,
-    )
-    proof still_fair(before, planner.visits, offer, jobs, urgencies)
-    proof still_yields_to_unloads(before, planner.visits, offer, jobs)
-    proof still_has_unload_ends(before, planner.visits, queue.held.unloaded_at)
-
-    // If that load went ahead of an unload, the unload's time is now settled too.
-    if planner.visits.get(planner.visits.size - 2) is some(previous)
-        and offer.at < previous.unload.start {
-      queue.record_unload(previous.job, previous.unload.end)
+    match planner.choose(edit queue) {
+      some(offer) => planner.load(offer, edit queue)
+      none => planner.settle_unload(edit queue)
     }
   }
 
-  proof a_visit_each_matches_the_workload(planner.visits, machine, tasks, jobs, urgencies)
-  proof fair_loads_are_in_order(planner.visits, jobs, urgencies)
+  proof a_visit_each_matches_the_workload(planner.visits, machine, tasks, jobs, queue.urgencies)
+  proof fair_loads_are_in_order(planner.visits, jobs, queue.urgencies)
   take planner.visits
 }
 
-// Chooses the next job to load. If the last job's unload goes first, the queue is told of it.
-fn Planner.choose(self, edit queue: ReadyQueue) -> Offer {
-  proved require @is_safe() and @engine_free == rules.room_at(@visits, @visits.size)
-  proved require @visits.size < queue.jobs.size and rules.are_of(@visits, queue.jobs)
-  proved require queue.accepted == @visits.map(visit => visit.job) and queue.now <= @engine_free
-  proved require has_unload_ends(queue.held.unloaded_at, @visits, @visits.size - 1)
-
+// Chooses the copy engine's next copy. Returns the job to load, or none if an unload goes first.
+fn Planner.choose(self, edit queue: ReadyQueue) -> Offer? {
+  proved require @keeps_the_rules(queue) and queue.now <= @earliest_load()
+  proved require @visits.size < @jobs.size
   claim never panics
-  claim queue.has_the_jobs_of(old queue) and queue.is_offering(result)
-  claim queue.accepted == old queue.accepted and queue.accepted_at == old queue.accepted_at
-  claim has_unload_ends(queue.held.unloaded_at, @visits, settled_by(@visits, result.at))
-  claim is_fair_offer(@visits, queue.jobs, queue.urgencies, result)
-  claim @engine_free <= result.at <= max(@end(), queue.jobs[result.job].release)
-  claim if @visits.last() is some(last) {
-    last.unload.end <= result.at or not unloads_first(last, result)
-  }
+  claim @keeps_the_rules(queue)
+  claim if result is some(offer) { @may_load(offer, queue) } else { @may_unload(queue) }
 
-  var earliest = @engine_free
-  if @visits.last() is some(last) {
+  // Both halves are taken until the older job leaves.
+  if @settled + 2 == @visits.size { return none }
+
+  // The last job's unload is still to come, and a load may get ahead of it.
+  if @visits.get(@settled) is some(last) {
     proof can_offer_each_rival(@visits, queue, last.unload.end - 1)
-    if queue.offer(earliest, last.unload.start) is some(offer) and not unloads_first(last, offer) {
-      return offer
-    }
-
-    // No job could have loaded sooner than that unload, or had the right to load instead.
-    prove every rival: Rival {
-      if is_queued(@visits, queue.jobs, queue.urgencies, rival)
-          and rival.ready <= last.unload.start {
-        max(rival.ready, @engine_free) == last.unload.start and last.urgency < rival.urgency
-      }
-    }
-
-    // A more urgent job may be ready by the end of the unload, so the choice is made again.
-    queue.record_unload(last.job, last.unload.end)
-    earliest = last.unload.end
+    offer = try queue.offer(@engine_free, last.unload.start)
+    return if unloads_first(last, offer) { none } else { offer }
   }
 
-  proof some_job_is_clear(@visits, queue.jobs)
+  // Both halves are free. A more urgent job may have become ready during the last unload.
+  proof some_job_is_clear(@visits, @jobs)
   proof can_offer_each_rival(@visits, queue, Int.max_value())
+  earliest = @visits.last()?.unload.end else 0
   queue.offer(earliest) else panic("the first job that's left has no source to wait for")
 }
 
@@ -179,56 +89,61 @@ fn unloads_first(last: Visit, next: Offer) -> Bool {
   last.unload.start < next.at or (last.unload.start == next.at and last.urgency < next.urgency)
 }
 
-// Starts a job's load at the time of its offer.
-fn Planner.place(
-  edit self,
-  machine: Machine,
-  tasks: [Task],
-  ids: [Size],
-  job: Job,
-  input_size: Size,
-  offer: Offer,
-  ready: Ticks,
-) fails Refusal {
-  proved require code_ids.are_for(ids, tasks) and job.task < tasks.size
-  proved require @is_valid(tasks, ids)
-    and offer.at >= @engine_free
-    and offer.at >= ready >= job.release
-  proved require rules.bytes_of(tasks[job.task], input_size) <= machine.half_size
-  proved require if @visits.last() is some(last) {
-    not last.unload.start < offer.at < last.unload.end
+// Lets the next unload go ahead at the time that it has now. Its readers can then be offered.
+fn Planner.settle_unload(edit self, edit queue: ReadyQueue) {
+  proved require @keeps_the_rules(queue) and @may_unload(queue)
+  claim @keeps_the_rules(queue) and queue.now <= @earliest_load()
+  claim @settled == old @settled + 1
+
+  visit = @visits[@settled]
+  queue.record_unload(visit.job, visit.unload.end)
+  @settled += 1
+}
+
+// Takes the job that's on offer out of the queue, and gives it a visit.
+inline fn Planner.load(edit self, offer: Offer, edit queue: ReadyQueue) fails Refusal {
+  proved require @keeps_the_rules(queue) and @may_load(offer, queue) and @visits.size < @jobs.size
+  claim if succeeds { @keeps_the_rules(queue) and queue.now <= @earliest_load() }
+  claim if succeeds { @visits.size == old @visits.size + 1 }
+  claim if fails refusal {
+    refusal is :clock_overflow and not rules.has_time_for(@machine, @tasks, @jobs)
   }
 
-  spec deadline = max(old @end(), offer.at) + rules.ticks_of(machine, tasks[job.task], input_size)
+  proof horizon.one_more(queue.accepted, offer.job, @machine, @tasks, @jobs)
+  ready = queue.held.ready_at(offer.job) else panic("a job that's held isn't offered")
+  queue.accept()
+  @place(offer, ready)
+
+  proof still_match_their_jobs(old @visits, self, queue)
+  proof still_fair(old @visits, @visits, offer, @jobs, queue.urgencies)
+  proof still_yields_to_unloads(old @visits, @visits, offer, @jobs)
+}
+
+// Starts a job's load at the time of its offer, and its other phases as soon as they can follow.
+inline fn Planner.place(edit self, offer: Offer, ready: Ticks) fails Refusal {
+  proved require @is_valid() and @has_room_for(offer, ready)
+
+  spec deadline = (old self).end_if_alone(offer)
 
   // The job adds no more time than it would take alone, and only a lack of ticks can stop it.
   claim if succeeds { @end() <= deadline and offer.at <= @engine_free }
   claim if fails refusal { refusal is :clock_overflow and deadline > Int.max_value() }
 
-  // These are the parts of `is_valid`. As one claim, they take too long to prove.
-  claim if succeeds { @is_safe() and @visits.size == old @visits.size + 1 }
-  claim if succeeds { @tracks_its_code(tasks, ids) }
+  // These are the parts of `is_valid` that can change. As one claim, they take too long to prove.
+  claim if succeeds { @is_safe() and adds_one_visit(old @visits, @visits) }
+  claim if succeeds { @tracks_its_code() }
   claim if succeeds { @is_prompt() }
-  claim if succeeds and rules.picks_its_halves(old @visits, tasks) {
-    rules.picks_its_halves(@visits, tasks)
-  }
+  claim if succeeds { rules.picks_its_halves(@visits, @tasks) }
+  claim if succeeds { @ends_with_a_visit_for(offer, ready) }
 
-  claim if succeeds { adds_one_visit(old @visits, @visits) }
-
-  claim if succeeds and @visits.last() is some(added) {
-    (added.job, added.load.start) == (offer.job, offer.at)
-      and (added.task, added.priority, added.release) == (job.task, job.priority, job.release)
-      and (added.urgency, added.ready) == (offer.urgency, ready)
-      and added.loads_before_release == offer.loads_before_release
-      and rules.takes_its_time(added, machine, tasks[job.task], input_size)
-  }
-
-  task = tasks[job.task]
-  code_id = ids[job.task]
+  job = @jobs[offer.job]
+  task = @tasks[job.task]
+  code_id = @code_ids[job.task]
   half = @half_for(code_id, offer.at)
   skipped_code = @code_in[half] == code_id
   code_size = if skipped_code { 0 } else { task.code.size }
-  load = copy_span(machine, offer.at, code_size + input_size)
+  input_size = Size(workload.input_size(@tasks, @jobs, job))
+  load = copy_span(@machine, offer.at, code_size + input_size)
 
   var processor_free: Ticks = 0, engine_free = load.end
   if edit @visits.last() is some(last) {
@@ -240,7 +155,7 @@ fn Planner.place(
   }
 
   compute = span(max(load.end, processor_free), task.compute_ticks)
-  unload = copy_span(machine, max(compute.end, engine_free), task.output_size)
+  unload = copy_span(@machine, max(compute.end, engine_free), task.output_size)
   @engine_free = engine_free
   @code_in[half] = code_id
   @visits.push(Visit {
@@ -258,7 +173,7 @@ fn Planner.place(
     unload,
   })
 
-  proof same_code_is_left(old @visits, @visits, tasks)
+  proof same_code_is_left(old @visits, @visits, @tasks)
 }
 
 // The halves take turns, except that a job follows the last one into its half if that's free and

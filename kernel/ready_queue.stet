@@ -241,9 +241,10 @@ pub spec fn ReadyQueue.can_offer(self, job: Size) -> Bool {
   @held.is_clear(job) and not @accepted.has(job)
 }
 
-// Whether this is the offer that `accept` would take up, and its figures are right.
+// Whether this is the offer that `accept` would take up, and its figures are right. A
+// `proved require` leads here, so it counts `items()`. AGENTS.md says why.
 pub spec fn ReadyQueue.is_offering(self, offer: Offer) -> Bool {
-  @waiting.size > 0
+  @waiting.items().size > 0
     and offer.job == @offered() < @jobs.size
     and @can_offer(offer.job)
     and offer.urgency == @urgencies[offer.job]

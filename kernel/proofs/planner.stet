@@ -2,6 +2,134 @@
 
 part of planner
 
+spec fn Planner.is_planning(self, machine: Machine, tasks: [Task], jobs: [Job]) -> Bool {
+  @machine == machine and identical(@tasks, tasks) and identical(@jobs, jobs)
+}
+
+// What holds between any two of the copy engine's copies.
+spec fn Planner.keeps_the_rules(self, queue: ReadyQueue) -> Bool {
+  @is_valid()
+    and @is_in_step_with(queue)
+    and match_their_jobs(@visits, @machine, @tasks, @jobs, queue.urgencies)
+    and are_fair(@visits, @jobs, queue.urgencies)
+    and rules.loads_pass_no_more_urgent_unload(@visits)
+    and rules.counts_loads_before_release(@visits)
+    and (@settled < @visits.size or @last_unload_goes_first(queue.urgencies))
+    // The jobs so far end no later than they would one at a time.
+    and @end() <= horizon.of(queue.accepted, @machine, @tasks, @jobs)
+}
+
+// What `place` keeps true, whichever job it's given.
+spec fn Planner.is_valid(self) -> Bool {
+  rules.all_fit(@machine, @tasks, @jobs)
+    and code_ids.are_for(@code_ids, @tasks)
+    and @is_safe()
+    and @tracks_its_code()
+    and @is_prompt()
+    and rules.picks_its_halves(@visits, @tasks)
+}
+
+spec fn Planner.is_safe(self) -> Bool {
+  rules.is_safe(@visits)
+    and (every i in 0..@visits.size - 1 { @visits[i].unload.end <= @engine_free })
+    and if @visits.last() is some(last) { last.load.end <= @engine_free <= last.unload.start }
+}
+
+spec fn Planner.tracks_its_code(self) -> Bool {
+  rules.skips_just_the_code_that_is_there(@visits, @tasks) and every half in 0..2 {
+    every task, id in @code_ids {
+      (@code_in[half] == id) == rules.left_code(@visits, @tasks, half, task)
+    }
+  }
+}
+
+spec fn Planner.is_prompt(self) -> Bool {
+  rules.all_compute_and_unload_promptly(@visits)
+    and @engine_free == rules.room_at(@visits, @visits.size)
+}
+
+// The queue has these jobs, and knows of every load and of each unload that's settled.
+spec fn Planner.is_in_step_with(self, queue: ReadyQueue) -> Bool {
+  identical(queue.jobs, @jobs)
+    and rules.are_urgencies_of(queue.urgencies, @jobs)
+    and queue.accepted == @visits.map(visit => visit.job)
+    and queue.accepted_at == @visits.map(visit => visit.load.start)
+    and @visits.size - 2 <= @settled
+    and has_unload_ends(queue.held.unloaded_at, @visits, @settled)
+}
+
+spec fn Planner.end(self) -> Int { @visits.last()?.unload.end else 0 }
+
+// The earliest tick at which the next load could start.
+spec fn Planner.earliest_load(self) -> Int {
+  if @settled < @visits.size { @engine_free } else { @end() }
+}
+
+// No queued job could load sooner than the last unload, or has the right to load instead.
+spec fn Planner.last_unload_goes_first(self, urgencies: [Int]) -> Bool {
+  last = @visits.last() else return true
+  every rival: Rival {
+    if is_queued(@visits, @jobs, urgencies, rival) and rival.ready <= last.unload.start {
+      max(rival.ready, @engine_free) == last.unload.start and last.urgency < rival.urgency
+    }
+  }
+}
+
+// Whether it's right for the next copy to be an unload.
+spec fn Planner.may_unload(self, queue: ReadyQueue) -> Bool {
+  (@settled + 2 == @visits.size and queue.now <= @engine_free)
+    or (@settled + 1 == @visits.size
+      and queue.now <= @end()
+      and @last_unload_goes_first(queue.urgencies))
+}
+
+// Whether it's right for the next copy to be this offer's load.
+spec fn Planner.may_load(self, offer: Offer, queue: ReadyQueue) -> Bool {
+  queue.is_offering(offer)
+    and is_fair_offer(@visits, @jobs, queue.urgencies, offer)
+    and @engine_free <= offer.at <= max(@end(), queue.jobs[offer.job].release)
+    and @settled == settled_by(@visits, offer.at)
+    and yields_to_the_last_unload(@visits, offer)
+}
+
+// A load that goes ahead of the last unload starts sooner, or on the same tick and is as urgent.
+spec fn yields_to_the_last_unload(visits: [Visit], offer: Offer) -> Bool {
+  last = visits.last() else return true
+  last.unload.end <= offer.at
+    or offer.at < last.unload.start
+    or (offer.at == last.unload.start and offer.urgency <= last.urgency)
+}
+
+// Whether the offer's job is ready by its tick, and the copy engine is free then.
+spec fn Planner.has_room_for(self, offer: Offer, ready: Ticks) -> Bool {
+  offer.job < @jobs.size
+    and offer.at >= ready >= @jobs[offer.job].release
+    and offer.at >= @engine_free
+    and if @visits.last() is some(last) { not last.unload.start < offer.at < last.unload.end }
+}
+
+// When the offer's job would end if it waited for all the others, and had to load its code.
+spec fn Planner.end_if_alone(self, offer: Offer) -> Int {
+  require offer.job < @jobs.size
+
+  max(@end(), offer.at) + rules.ticks_alone(@machine, @tasks, @jobs, @jobs[offer.job])
+}
+
+// Whether the last visit has this offer's figures and its job's, and takes that job's time.
+spec fn Planner.ends_with_a_visit_for(self, offer: Offer, ready: Ticks) -> Bool {
+  @visits.last() is some(added)
+    and (added.job, added.urgency, added.load.start) == (offer.job, offer.urgency, offer.at)
+    and (added.ready, added.loads_before_release) == (ready, offer.loads_before_release)
+    and @is_true_to_its_job(added)
+}
+
+spec fn Planner.is_true_to_its_job(self, visit: Visit) -> Bool {
+  @jobs.get(visit.job) is some(job)
+    and (visit.task, visit.priority, visit.release) == (job.task, job.priority, job.release)
+    and @tasks.get(job.task) is some(task)
+    and rules.takes_its_time(visit, @machine, task, rules.input_size_of(@tasks, @jobs, job))
+}
+
 // A job that competes for a load, and a tick by which it's ready.
 spec data Rival { job: Int, urgency: Int, release: Int, ready: Int }
 
@@ -216,46 +344,32 @@ spec fn match_their_jobs(
     and every visit in visits { urgencies.get(visit.job) == visit.urgency }
 }
 
-proof fn still_match_their_jobs(
-  before: [Visit],
-  after: [Visit],
-  machine: Machine,
-  tasks: [Task],
-  jobs: [Job],
-  urgencies: [Int],
-  unloaded_at: [Ticks?],
-) {
+proof fn still_match_their_jobs(before: [Visit], planner: Planner, queue: ReadyQueue) {
+  spec after = planner.visits
+  spec jobs = planner.jobs
+  spec urgencies = queue.urgencies
+
   require adds_one_visit(before, after)
-    and match_their_jobs(before, machine, tasks, jobs, urgencies)
+  require match_their_jobs(before, planner.machine, planner.tasks, jobs, urgencies)
 
   spec added = after[before.size]
 
   require added.job < jobs.size == urgencies.size and is_left(before, added.job)
+  require planner.is_true_to_its_job(added) and added.urgency == urgencies[added.job]
+  require has_unload_ends(queue.held.unloaded_at, before, settled_by(before, added.load.start))
+  require held_jobs.is_ready_at(added.ready, jobs[added.job], queue.held.unloaded_at)
 
-  spec job = jobs[added.job]
-
-  require (added.task, added.priority, added.release) == (job.task, job.priority, job.release)
-  require added.urgency == urgencies[added.job] and job.task < tasks.size
-  require rules.takes_its_time(
-    added,
-    machine,
-    tasks[job.task],
-    rules.input_size_of(tasks, jobs, job),
-  )
-  require has_unload_ends(unloaded_at, before, settled_by(before, added.load.start))
-  require held_jobs.is_ready_at(added.ready, job, unloaded_at)
-
-  claim match_their_jobs(after, machine, tasks, jobs, urgencies)
+  claim match_their_jobs(after, planner.machine, planner.tasks, jobs, urgencies)
   claim is_queued(before, jobs, urgencies, rival_of(added))
 
-  prove rules.all_take_their_time(after, machine, tasks, jobs)
+  prove rules.all_take_their_time(after, planner.machine, planner.tasks, jobs)
 
   prove rules.all_wait_for_their_sources(before, jobs)
   prove every position in 0..before.size {
     rules.is_ready_after(after, position, jobs[after[position].job].sources)
   }
 
-  prove rules.is_ready_after(after, before.size, job.sources)
+  prove rules.is_ready_after(after, before.size, jobs[added.job].sources)
 }
 
 // As many visits as jobs, with no two for one job, leave no job out.
@@ -279,33 +393,11 @@ proof fn a_visit_each_matches_the_workload(
   }
 }
 
-// The queue has to be told of an unload just if the new load went ahead of it.
-proof fn still_has_unload_ends(before: [Visit], after: [Visit], unloaded_at: [Ticks?]) {
-  require adds_one_visit(before, after) and after.all_distinct(visit => visit.job)
-  require rules.is_safe(before) and every visit in after { visit.job < unloaded_at.size }
-
-  spec at = after[before.size].load.start
-
-  require has_unload_ends(unloaded_at, before, settled_by(before, at))
-
-  claim if after.get(after.size - 2) is some(previous) and at < previous.unload.start {
-    has_unload_ends(
-      unloaded_at.with_item_at(previous.job, previous.unload.end),
-      after,
-      after.size - 1,
-    )
-  } else {
-    has_unload_ends(unloaded_at, after, after.size - 1)
-  }
-}
-
 proof fn still_yields_to_unloads(before: [Visit], after: [Visit], offer: Offer, jobs: [Job]) {
   require adds_the_offer(before, after, offer, jobs)
     and rules.loads_pass_no_more_urgent_unload(before)
   require rules.all_compute_and_unload_promptly(before)
-  require if before.last() is some(last) {
-    last.unload.end <= offer.at or not unloads_first(last, offer)
-  }
+  require yields_to_the_last_unload(before, offer)
 
   claim rules.loads_pass_no_more_urgent_unload(after)
 }
