@@ -1,12 +1,30 @@
 # overlap
 
-A simulated real-time kernel that splits fast local memory in two. While the processor computes a
-job in one half, a copy engine unloads the last job and loads the next in the other. Computing never
-touches the memory bus, so its timing doesn't depend on how crowded that is. You get both timelines,
-each job's results, and how long less urgent jobs blocked it.
+This package simulates a real-time kernel that splits fast local memory in two. It's for work such
+as a brain-signal recorder's analyses, whose timing mustn't depend on a crowded memory bus. While
+the processor computes a job in one half, a copy engine unloads the last job and loads the next in
+the other, so computing never touches the bus.
+
+You describe a machine and its work, and the package tells you what the processor and the copy
+engine did, what each job's results were, and how long each job was held up. It uses these words:
+
+- A **task** is a program, and a **job** is one run of a task on one input.
+- Each job has three **phases**. Its load copies its code and input into a half, its compute runs
+  it there, and its unload copies its results out to main memory. That whole stay is its **visit**.
+- A job's **sources** are the earlier jobs whose results it reads, if there are any. It's their
+  **reader**.
+- A job's **release** is the time at which it arrives. It's **ready** once it has been released and
+  its sources have all been unloaded.
+- You give each job a **priority**, and a smaller number is more urgent. Its **urgency** is the most
+  urgent priority of itself and all the jobs that read it, directly or through others. Each load
+  goes to the most urgent job that's ready.
+- A job's **response** is the time from its release to the end of its unload. Its **blocking** is
+  the part of that time for which it was ready, but waited for a less urgent job.
 
 ## Using it
-Add the package with `stet add PATH/TO/THIS/FOLDER lab/overlap`, and then:
+Add the package with `stet add PATH/TO/THIS/FOLDER lab/overlap`. Each example on this page is a
+whole program, which you can save as your project's src/main.stet and start with `stet run`. The
+comment beside each `Console.print` shows what it prints.
 
 ```stet
 import lab/overlap { Job, Machine, Task }
@@ -32,7 +50,7 @@ fn main() {
 
 - **Time** is in ticks, of whatever length you like. A copy takes `setup_ticks` plus its bytes over
   `bytes_per_tick`, rounded up, and at least one tick. A compute takes its task's `compute_ticks`.
-- **A smaller priority is more urgent,** so a deadline works as one. No phase is interrupted, and a
+- **A deadline works as a priority,** since smaller is more urgent. No phase is interrupted, and a
   loaded job is never thrown out. Jobs needn't be listed by release, and are known by their
   positions.
 - **A half holds** a job's code, input and output. Your closure gets those bytes from the half, with
@@ -60,19 +78,51 @@ exports take plain numbers.
 A job can read the results of earlier jobs in the list, by naming their positions as its `sources`:
 
 ```stet
-jobs = [
-  Job { task: filter, priority: 5, release: 0, input: window },
-  Job { task: detect, priority: 5, release: 0, input: [], sources: [0] },
-  Job { task: decide, priority: 1, release: 0, input: settings, sources: [1] },
-]
+import lab/overlap { Job, Machine, Task }
+
+// These are positions in the list of tasks.
+const filter = 0
+const detect = 1
+const decide = 2
+
+fn main() {
+  machine = Machine { half_size: 64, bytes_per_tick: 2 }
+  tasks = [
+    Task { code: [2], output_size: 4, compute_ticks: 10 },
+    Task { code: [50], output_size: 1, compute_ticks: 5 },
+    Task { code: [], output_size: 1, compute_ticks: 1 },
+  ]
+
+  window: List<u8> = [20, 130, 40, 150]
+  settings: List<u8> = [2]  // This many spikes call for a stimulus.
+  jobs = [
+    Job { task: filter, priority: 5, release: 0, input: window },
+    Job { task: detect, priority: 5, release: 0, input: [], sources: [0] },
+    Job { task: decide, priority: 1, release: 0, input: settings, sources: [1] },
+  ]
+
+  report = overlap.run(machine, tasks, jobs, (work, edit output) => {
+    if work.task == filter {
+      for i, sample in work.input { output[i] = sample / work.code[0] }
+    } else if work.task == detect {
+      output[0] = u8(work.input.count(sample => sample > work.code[0]))
+    } else {
+      output[0] = if work.input[1] >= work.input[0] { 1 } else { 0 }
+    }
+  })
+
+  Console.print("{report.result(1)[0]} spikes")  // 2 spikes
+  Console.print("stimulate: {report.result(2)[0] == 1}")  // stimulate: true
+  Console.print("took {report.schedule.visit(2).response_ticks()}")  // took 27
+}
 ```
 
-- **Its input** is its own `input`, and then each source's results in the order named. It all comes
-  in one load, and has to fit in a half. The results can still be read from the report.
-- **It's ready** at the later of its release and the end of its sources' last unload. Waiting for
-  them isn't blocking, but it's part of the response. So release every stage with its window, and
-  the last one's `response_ticks()` is the whole chain's time.
-- **Its urgency passes to its sources,** and to theirs. All three of these jobs run at urgency 1.
+- **A reader's input** is its own `input`, and then each source's results in the order named. It all
+  comes in one load, and has to fit in a half. The results can still be read from the report.
+- **Waiting for sources isn't blocking,** but it's part of the response. So release every stage with
+  its window, and the last one's `response_ticks()` is the whole chain's time.
+- **A reader's urgency passes to its sources,** and to theirs. All three of these jobs run at
+  urgency 1.
 
 **Take care with an urgent reader.** Its sources are urgent from the start, however far off its own
 release is, and that affects other jobs:
@@ -93,10 +143,25 @@ release is, and that affects other jobs:
 To run one program at several sizes, give its tasks the same `code_name`:
 
 ```stet
-tasks = [
-  Task { code: detector, output_size: 16, compute_ticks: 20, code_name: "spikes" },
-  Task { code: detector, output_size: 64, compute_ticks: 80, code_name: "spikes" },
-]
+import lab/overlap { Job, Machine, Schedule, Task }
+
+fn main() {
+  machine = Machine { half_size: 128, bytes_per_tick: 2 }
+  detector = List.filled(40, u8(100))
+  tasks = [
+    Task { code: detector, output_size: 16, compute_ticks: 20, code_name: "spikes" },
+    Task { code: detector, output_size: 64, compute_ticks: 80, code_name: "spikes" },
+  ]
+
+  jobs = [
+    Job { task: 0, priority: 1, release: 0, input: [20, 130] },
+    Job { task: 1, priority: 1, release: 100, input: [150, 140] },
+  ]
+
+  schedule = Schedule.new(machine, tasks, jobs)
+  Console.print("first load: {schedule.visit(0).load.ticks()}")  // first load: 21
+  Console.print("second load: {schedule.visit(1).load.ticks()}")  // second load: 1
+}
 ```
 
 - **A job's code load is skipped** if the last job in its half was of either task, and
@@ -115,17 +180,30 @@ A program that says `must not panic` or `must only panic explicitly` can make ev
 table above, with no proof steps of its own. Its workload may be fixed, or come from its user.
 
 ```stet
-report = overlap.run(machine, tasks, jobs, (_, edit output) => output.fill(1))
-if 0 <= asked < report.schedule.visits.size {
-  for byte in report.result(asked) { Console.print("{byte}") }
-} else {
-  Console.print("no such job")
+must not panic
+
+import lab/overlap { Job, Machine, Task }
+
+fn main() {
+  machine = Machine { half_size: 64, bytes_per_tick: 2 }
+  tasks = [Task { code: [100], output_size: 1, compute_ticks: 10 }]
+  jobs = [Job { task: 0, priority: 5, release: 0, input: [20, 130, 40] }]
+  report = overlap.run(machine, tasks, jobs, (_, edit output) => output.fill(1))
+
+  // These stand for job numbers that a user asks about.
+  for asked in [0, 7] {
+    if 0 <= asked < report.schedule.visits.size {
+      for byte in report.result(asked) { Console.print("{byte}") }  // 1
+    } else {
+      Console.print("no such job")  // no such job
+    }
+  }
 }
 ```
 
 - **The count of jobs is `schedule.visits.size`.** `result`, `visit` and `blocking` need a number
-  that's known to be below it, or the release is rejected. One that's below `jobs.size` will do, and
-  so will the `job` of a visit or of a timeline's entry.
+  that's known to be below it, or `stet release` rejects the program. One that's below `jobs.size`
+  will do, and so will the `job` of a visit or of a timeline's entry.
 - **Your own indexes and sums have to be proved as usual,** in the closure too. A job's output and
   its result are known to have its task's `output_size`, so `report.result(job)[0]` passes if that's
   known not to be 0. Otherwise loop over the bytes, or use `first()`.
@@ -133,8 +211,8 @@ if 0 <= asked < report.schedule.visits.size {
   `must only panic explicitly` it may also call `panic`. Under `must not panic`, a closure that may
   panic is rejected.
 - **Only `must not panic` covers the package's code too.** Neither covers running out of memory.
-- **The first release may take up to a minute,** since it proves the claims that it needs again,
-  for your closure.
+- **The first `stet release` may take up to a minute,** since it proves the claims that it needs
+  again, for your closure.
 
 ## The demo
 `stet build demo/main.stet -o tmp/demo && tmp/demo` runs a small brain-signal recorder. A small
@@ -175,9 +253,10 @@ job  task    urgency  release  ready  response  blocked  code     result
 ```
 
 ## What's proved
-The rules are written out in kernel/rules.stet and kernel/rules/, and the laws that follow from them
-are in proved.stet. "More urgent" and "less urgent" go by a job's urgency, which in a chain may not
-be its own priority.
+`stet prove` shows that all of the following holds for every workload. The rules for a schedule are
+listed at the top of kernel/rules.stet, those for the bytes are in kernel/runner.stet, and the laws
+that follow from them are in proved.stet. "More urgent" and "less urgent" go by a job's urgency,
+which in a chain may not be its own priority.
 
 **The schedule**
 - Every job is loaded, computed and unloaded exactly once, in that order, and not before it's ready.
@@ -246,12 +325,16 @@ be its own priority.
   proved about what yours computes.
 
 ## What's only tested
-- **The very end of the clock.** A good workload with no time to spare is accepted just when its
-  real schedule ends by the last tick that an Int can count.
-- **That the first job gets half 0,** and the wording of refusals.
-- **That a program in another project is released** with `must not panic` or
-  `must only panic explicitly`, as described above. The scripts test/strict_* release such programs.
-- **That a job that doesn't exist gets no answer.**
+`stet test --scripts` checks these on examples, but they aren't proved:
+
+- A good workload with no time to spare is accepted just when its real schedule ends by the last
+  tick that an Int can count.
+- The first job gets half 0.
+- Each refusal has the right wording.
+- A program in another project is released with `must not panic` or `must only panic explicitly`, as
+  described above. The scripts test/strict_* release such programs.
+- A job that doesn't exist gets no answer.
+- The examples on this page print what they show.
 
 The tests also compare schedules and blocking with a plain kernel that steps through every tick
 (tests/model.tests). They compare results with each job run alone, for jobs of up to 256 KB. Each
@@ -259,8 +342,8 @@ generated workload is tried as it is, with sources, with code names, and with bo
 
 A caller's own mistakes are checked at run time. `visit`, `blocking` and `result` panic if there's
 no such job, and so does building a Machine, a Task, a Job or a Blocking with numbers that are
-outside its type. With either `must` line, a release rejects a program that might make one of those
-mistakes.
+outside its type. With either `must` line, `stet release` rejects a program that might make one of
+those mistakes.
 
 ## Speed
 The kernel's work grows with the number of jobs, their sources and their bytes, and not with the
