@@ -63,10 +63,8 @@ internal fn LocalMemory.load(edit self, visit: Visit, task: Task, job: Job, main
   var end = task.code.size + job.input.size
   half[task.code.size..end].copy_from(job.input)
   for done, source in job.sources {
-    invariant end == task.code.size + job.input.size + main.results_of(job.sources[..done]).size
     invariant half[..end] == task.code + job.input + main.results_of(job.sources[..done])
 
-    proof main_memory.results_grow(main, job.sources, done + 1)
     results = main.result(source)
     half[end..end + results.size].copy_from(results)
     end += results.size

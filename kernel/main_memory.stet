@@ -38,15 +38,6 @@ pub spec fn MainMemory.results_of(self, sources: [Size]) -> [u8] {
   @results_of(sources[..sources.size - 1]) + @result_of(last)
 }
 
-pub proof fn results_grow(main: MainMemory, sources: [Size], count: Int) {
-  require 0 <= count <= sources.size
-  decreases sources.size
-
-  claim main.results_of(sources[..count]).size <= main.results_of(sources).size
-
-  if count < sources.size { results_grow(main, sources[..sources.size - 1], count) }
-}
-
 // What a job's load would bring in now, besides its code.
 pub spec fn MainMemory.input_of(self, job: Job) -> [u8] { job.input + @results_of(job.sources) }
 

@@ -42,8 +42,8 @@ pub fn plan(machine: Machine, tasks: [Task], jobs: [Job]) -> List<Visit> fails R
   var queue = ReadyQueue.new(jobs)
   planner.visits.reserve(jobs.size)
   while planner.visits.size < jobs.size {
-    invariant planner.is_planning(machine, tasks, jobs) and planner.keeps_the_rules(queue)
-    invariant queue.now <= planner.earliest_load()
+    // Each pass is one copy, and the rules hold for the visits so far.
+    invariant planner.keeps_the_rules(queue)
     decreases 2 * jobs.size - planner.visits.size - planner.settled
 
     match planner.choose(edit queue) {

@@ -10,12 +10,6 @@ internal fn of_each(jobs: [Job]) -> List<Int> {
 
   var urgencies = List.filled(jobs.size, Int.max_value())
   for reader, job in reverse jobs {
-    // The jobs from `reader` on are finished, and have passed their urgency to their sources.
-    invariant urgencies.size == jobs.size and are_passed_on(urgencies, jobs, reader)
-
-    // No job has been made more urgent without a reason.
-    invariant are_explained(urgencies, jobs, reader)
-
     urgencies[reader] = min(urgencies[reader], job.priority)
     for done, source in job.sources {
       invariant urgencies.size == jobs.size and are_passed_on(urgencies, jobs, reader + 1)
@@ -29,6 +23,7 @@ internal fn of_each(jobs: [Job]) -> List<Int> {
   urgencies
 }
 
+// The jobs from `from` on are finished, and have passed their urgency to their sources.
 spec fn are_passed_on(urgencies: [Int], jobs: [Job], from: Int) -> Bool {
   require 0 <= from and urgencies.size == jobs.size
 

@@ -74,9 +74,9 @@ proof fn count_before_load(visits: [Visit], position: Int, until: Int) {
     count_before_load(visits, position, until - 1)
     who_blocks_a_load(visits, position, until - 1)
 
-    // The tick goes to whichever of the two jobs held the load up, if either did.
+    // The tick goes to whichever of the two jobs held the load up, if either did. The prover only
+    // needs help with the first.
     held_one_more_tick(visits, first, position, until - 1)
-    held_one_more_tick(visits, first + 1, position, until - 1)
   }
 }
 

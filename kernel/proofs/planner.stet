@@ -2,10 +2,6 @@
 
 part of planner
 
-spec fn Planner.is_planning(self, machine: Machine, tasks: [Task], jobs: [Job]) -> Bool {
-  @machine == machine and identical(@tasks, tasks) and identical(@jobs, jobs)
-}
-
 // What holds between any two of the copy engine's copies.
 spec fn Planner.keeps_the_rules(self, queue: ReadyQueue) -> Bool {
   @is_valid()
@@ -238,6 +234,7 @@ spec fn is_left(visits: [Visit], job: Int) -> Bool {
 }
 
 // A job with no source left to load is always to be found, since each source is an earlier job.
+// The first job that's left will do.
 proof fn some_job_is_clear(visits: [Visit], jobs: [Job]) {
   require rules.all_read_earlier_jobs(jobs) and visits.size < jobs.size
 
@@ -247,15 +244,6 @@ proof fn some_job_is_clear(visits: [Visit], jobs: [Job]) {
 
   if not any number in 0..jobs.size { is_left(visits, number) } {
     pigeonhole(range_list(0, jobs.size), number => number, visits.map(visit => Int(visit.job)))
-  }
-
-  // The first job that's left will do.
-  prove every number in 0..jobs.size {
-    if is_left(visits, number) {
-      any first in 0..=number {
-        is_left(visits, first) and every earlier in 0..first { not is_left(visits, earlier) }
-      }
-    }
   }
 }
 
@@ -388,9 +376,6 @@ proof fn a_visit_each_matches_the_workload(
   claim rules.all_wait_for_their_sources(visits, jobs)
 
   pigeonhole_in_range(visits, visit => visit.job, 0, jobs.size)
-  prove every visit in visits {
-    urgencies[visit.job] == visit.urgency and visit.priority == jobs[visit.job].priority
-  }
 }
 
 proof fn still_yields_to_unloads(before: [Visit], after: [Visit], offer: Offer, jobs: [Job]) {

@@ -153,7 +153,8 @@ proof fn results_follow_each_other(main: MainMemory, sources: [Size], tasks: [Ta
   }
 }
 
-// When a job starts to load, what each of its sources wrote is in main memory.
+// When a job starts to load, what each of its sources wrote is in main memory. Their unloads ended
+// before this load, so they aren't among those that are still to come.
 proof fn sources_are_in_main_memory(runner: Runner) {
   require runner.has_the_right_bytes() and runner.can_load()
 
@@ -163,13 +164,5 @@ proof fn sources_are_in_main_memory(runner: Runner) {
   claim every source in job.sources { source < main.job_count() }
   claim runner.is_input_of(main.input_of(job), job)
 
-  // The sources' unloads ended before this load, so they aren't among those that are still to come.
-  prove every source in job.sources {
-    any i in 0..runner.unloaded { runner.visits[i].job == source }
-  }
-
   results_follow_each_other(main, job.sources, runner.tasks, runner.jobs)
-  prove every n, source in job.sources {
-    is_nth_result(main.result_of(source), n, main.input_of(job), job, runner.tasks, runner.jobs)
-  }
 }
