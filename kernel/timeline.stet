@@ -21,7 +21,7 @@ pub fn of_copy_engine(visits: [Visit]) -> List<Activity> {
 // Returns the position of the visit that the copy engine's nth copy is for, and which copy that is.
 // Between the first load and the last unload, copies come in pairs: a job's unload and the next
 // job's load, in either order.
-pub fn nth_copy(visits: [Visit], number: Size) -> (Size, Phase) {
+fn nth_copy(visits: [Visit], number: Size) -> (Size, Phase) {
   require number < 2 * visits.size
 
   if number == 0 { return (0, :load) }

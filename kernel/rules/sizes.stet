@@ -31,7 +31,7 @@ pub spec fn ticks_alone(machine: Machine, tasks: [Task], jobs: [Job], job: Job) 
   ticks_of(machine, task, input_size_of(tasks, jobs, job))
 }
 
-pub spec fn ticks_of(machine: Machine, task: Task, input_size: Int) -> Int {
+spec fn ticks_of(machine: Machine, task: Task, input_size: Int) -> Int {
   ticks_to_copy(machine, task.code.size + input_size)
     + task.compute_ticks
     + ticks_to_copy(machine, task.output_size)
